@@ -1,0 +1,49 @@
+// The words that puzzles are made from, and that a spoke may spell.
+import unicode
+
+// A word has a ring for each letter, and eight rings are all that a 24-row terminal can show.
+pub const min_letters = 3
+pub const max_letters = 8
+
+// A word's letters, in capitals.
+pub type Word = List<Char>
+
+pub type Dictionary { pub readonly words: Set<Word> }
+
+const everyday_words: [u8] = embed "words.txt"
+
+pub fn Dictionary.built_in() -> Dictionary { Dictionary.parse(everyday_words.utf8_lossy()) }
+
+// Reads words that are separated by white space or commas, and leaves out those that can't go on
+// the rings.
+pub fn Dictionary.parse(text: Str) -> Dictionary {
+  var words = Set<Word>()
+  for entry in unicode.split_where(text, char => char.is_space() or char == ',') {
+    if playable_word(entry) is some(word) { words.put(word) }
+  }
+
+  Dictionary { words }
+}
+
+fn playable_word(entry: Str) -> Word? {
+  // Composing first makes an accent part of its letter, so that the two share a place on a ring.
+  letters = unicode.nfc(entry).char_list()
+  if not (min_letters <= letters.size <= max_letters) { return none }
+  if not letters.all(char => unicode.is_letter(char) and unicode.char_width(char) > 0) {
+    return none
+  }
+
+  letters.map(char => unicode.upper_char(char))
+}
+
+pub fn Dictionary.has(self, letters: [Char]) -> Bool { @words.has(letters) }
+
+pub fn Dictionary.of_length(self, length: Int) -> List<Word> {
+  @words.filter_map(word => if word.size == length { word } else { none })
+}
+
+pub fn spell(letters: [Char]) -> Text {
+  var text = ""
+  for letter in letters { text.push_char(letter) }
+  text
+}

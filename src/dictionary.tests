@@ -1,0 +1,29 @@
+fn parsed(text: Str) -> Text {
+  Dictionary.parse(text).words.map(word => spell(word)).join(" ")
+}
+
+test "words are separated by lines, spaces or commas" {
+  expect parsed("cat\ndog\r\n\r\n  hen\towl, pig,cow") == "CAT DOG HEN OWL PIG COW"
+  expect parsed("") == ""
+}
+
+test "case doesn't matter, and a repeated word counts once" {
+  expect parsed("Cat CAT cat") == "CAT"
+}
+
+test "a word has three to eight letters, and nothing else" {
+  expect parsed("at cat elephant elephants") == "CAT ELEPHANT"
+  expect parsed("it's x-ray mp3 a\x1bc bad\u{fffd} dog") == "DOG"
+}
+
+test "letters needn't be English, and an accent counts with its letter" {
+  expect parsed("été e\u{301}te\u{301} кот さくら") == "ÉTÉ КОТ さくら"
+  expect Dictionary.parse("e\u{301}te\u{301}").of_length(3).size == 1
+}
+
+test "no built-in word is left out or repeated, and there are plenty of each length" {
+  dictionary = Dictionary.built_in()
+  expect dictionary.words.size == everyday_words.words().count()
+  for length in 3..=6 { expect dictionary.of_length(length).size >= 300 }
+  expect dictionary.has("RING".char_list()) and not dictionary.has("RIGN".char_list())
+}
