@@ -1,0 +1,13 @@
+import ./dictionary { Dictionary, spell }
+import ./puzzle { Position, Puzzle }
+
+// A puzzle made of the `planned` words, whose dictionary has the `others` too.
+pub fn puzzle_of(planned: Str, take position: Position, others: Str = "") -> Puzzle {
+  words = planned.words().map(word => word.char_list())
+  Puzzle.new(Frozen.of(Dictionary.parse("{planned} {others}")), words, position)
+}
+
+// What the spokes read, clockwise from the top.
+pub fn readings(shown: Puzzle) -> Text {
+  List.filled_by(shown.spoke_count(), spoke => spell(shown.reading(spoke))).join(" ")
+}

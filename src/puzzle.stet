@@ -1,0 +1,85 @@
+// Rings of letters, where they stand, and what counts as a win.
+//
+// Rings are numbered from the center outward, and spokes clockwise from the top. Both start at 0.
+import ./dictionary { Dictionary, Word, max_letters, min_letters }
+
+pub const min_spokes = 2
+pub const max_spokes = 8
+
+// For each ring, how many notches clockwise it stands from where the planned words line up.
+pub type Position = List<Int>
+
+pub table Direction | step: Int | label: Str {
+  clockwise         | 1         | "clockwise"
+  counterclockwise  | -1        | "counterclockwise"
+}
+
+// One ring, moved by one notch.
+pub data Turn { ring: Size, direction: Direction }
+
+pub type Puzzle {
+  pub readonly dictionary: Frozen<Dictionary>,
+  // The planned words, one for each spoke. Ring n carries the nth letter of each.
+  pub readonly words: List<Word>,
+  pub readonly position: Position,
+}
+  claim min_spokes <= @words.size <= max_spokes
+  claim min_letters <= @position.size <= max_letters
+  claim every word in @words { word.size == @position.size and @dictionary.words.has(word) }
+  claim every offset in @position { 0 <= offset < @words.size }
+
+pub fn Puzzle.new(
+  take dictionary: Frozen<Dictionary>,
+  take words: List<Word>,
+  take position: Position,
+) -> Puzzle {
+  require min_spokes <= words.size <= max_spokes
+  require min_letters <= position.size <= max_letters
+  require every word in words { word.size == position.size and dictionary.words.has(word) }
+  require every offset in position { 0 <= offset < words.size }
+
+  Puzzle { dictionary, words, position }
+}
+
+pub fn Puzzle.ring_count(self) -> Size { @position.size }
+pub fn Puzzle.spoke_count(self) -> Size { @words.size }
+
+// The letter that a ring would show on a spoke, if it stood at this offset.
+pub fn Puzzle.letter(self, ring: Int, offset: Int, spoke: Int) -> Char {
+  require 0 <= ring < @ring_count()
+  require 0 <= offset < @spoke_count(), 0 <= spoke < @spoke_count()
+
+  @words[if offset <= spoke { spoke - offset } else { spoke - offset + @spoke_count() }][ring]
+}
+
+// What a spoke reads now, from the center outward.
+pub fn Puzzle.reading(self, spoke: Int) -> Word {
+  require 0 <= spoke < @spoke_count()
+
+  List.filled_by(@ring_count(), ring => @letter(ring, @position[ring], spoke))
+}
+
+pub fn Puzzle.is_lit(self, spoke: Int) -> Bool {
+  require 0 <= spoke < @spoke_count()
+
+  @dictionary.has(@reading(spoke))
+}
+
+pub fn Puzzle.lit_count(self) -> Int {
+  var count = 0
+  for spoke in 0..@spoke_count() {
+    if @is_lit(spoke) { count += 1 }
+  }
+
+  count
+}
+
+pub fn Puzzle.is_solved(self) -> Bool {
+  every spoke in 0..@spoke_count() { @is_lit(spoke) }
+}
+
+pub fn Puzzle.turn(edit self, turn: Turn) {
+  require turn.ring < @ring_count()
+
+  @position[turn.ring] = (@position[turn.ring] + turn.direction.step).floor_mod(@spoke_count())
+}
