@@ -52,11 +52,22 @@ pub fn Puzzle.letter(self, ring: Int, offset: Int, spoke: Int) -> Char {
   @words[if offset <= spoke { spoke - offset } else { spoke - offset + @spoke_count() }][ring]
 }
 
-// What a spoke reads now, from the center outward.
+// Whether these are places where the innermost rings, or all of them, could stand.
+pub fn Puzzle.allows(self, offsets: [Int]) -> Bool {
+  offsets.size <= @ring_count() and offsets.all(offset => 0 <= offset < @spoke_count())
+}
+
+// What a spoke would read from the center outward, as far as there are offsets for the rings.
+pub fn Puzzle.reading_at(self, offsets: [Int], spoke: Int) -> Word {
+  require @allows(offsets), 0 <= spoke < @spoke_count()
+
+  List.filled_by(offsets.size, ring => @letter(ring, offsets[ring], spoke))
+}
+
 pub fn Puzzle.reading(self, spoke: Int) -> Word {
   require 0 <= spoke < @spoke_count()
 
-  List.filled_by(@ring_count(), ring => @letter(ring, @position[ring], spoke))
+  @reading_at(@position, spoke)
 }
 
 pub fn Puzzle.is_lit(self, spoke: Int) -> Bool {
