@@ -1,0 +1,67 @@
+// Chooses the levels that a dictionary can fill, and deals scrambled puzzles for them.
+import random { Rng }
+import ./dictionary { Dictionary, max_letters, min_letters }
+import ./puzzle { Direction, Puzzle, Turn, max_spokes, min_spokes }
+
+pub data Level { rings: Size, spokes: Size }
+  where min_letters <= rings <= max_letters and min_spokes <= spokes <= max_spokes
+
+// Even numbers of spokes make symmetrical wheels, which read best on a grid.
+const spoke_counts = [4, 6, 8]
+
+// The built-in words give a flawless puzzle within a few tries. The rest are for odd word files.
+const max_tries = 500
+
+// Returns the levels from easiest to hardest. A level has fewer spokes if it's short of words.
+pub fn levels(dictionary: Dictionary) -> List<Level> {
+  var found = List<Level>()
+  for rings in min_letters..=max_letters {
+    available = dictionary.words.count(word => word.size == rings)
+    if available < min_spokes { continue }
+    for spokes in spoke_counts {
+      found.push_unique(Level { rings, spokes: min(spokes, available) })
+    }
+  }
+
+  found.sorted_by(level => level.arrangements())
+}
+
+// The number of ways to set the rings. Turning the whole wheel doesn't make a new one.
+fn Level.arrangements(self) -> Int { @spokes.pow(@rings - 1) }
+
+// Returns none if there are too few words, or if every scramble that was tried was already solved,
+// as all those of CAT, BAT and HAT are.
+pub fn deal(dictionary: Frozen<Dictionary>, level: Level, edit rng: Rng) -> Puzzle? {
+  candidates = dictionary.of_length(level.rings)
+  if candidates.size < level.spokes { return none }
+
+  var best: Puzzle? = none
+  for _ in 0..max_tries {
+    words = rng.sample(candidates, level.spokes)
+    position = List.filled_by(level.rings, _ => rng.below(level.spokes))
+    puzzle = Puzzle.new(dictionary, words, position)
+    if puzzle.is_solved() { continue }
+    if flaws(puzzle) == 0 { return puzzle }
+    if best is some(kept) and flaws(kept) <= flaws(puzzle) { continue }
+    best = puzzle
+  }
+
+  best
+}
+
+// A word that shows from the start is a worse flaw than being too easy.
+fn flaws(puzzle: Puzzle) -> Int {
+  2 * puzzle.lit_count() + if is_one_turn_from_winning(puzzle) { 1 } else { 0 }
+}
+
+fn is_one_turn_from_winning(puzzle: Puzzle) -> Bool {
+  for ring in 0..puzzle.ring_count() {
+    for direction in Direction.all {
+      var turned = copy puzzle
+      turned.turn(Turn { ring, direction })
+      if turned.is_solved() { return true }
+    }
+  }
+
+  false
+}
