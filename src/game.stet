@@ -1,0 +1,89 @@
+// A sitting at the game: the level, its puzzle, and what the player can do to them. This module
+// knows nothing about the screen.
+import random { Rng }
+import ./dealer { Level }
+import ./dictionary { Dictionary }
+import ./puzzle { Direction, Puzzle, Turn }
+import ./solver
+
+// A turn that a hint made, and how far from a win it left the rings.
+pub data Hint { turn: Turn, turns_left: Int }
+
+// One puzzle, from its deal to its win.
+pub data Round {
+  puzzle: Puzzle,
+  // The fewest turns that could have won it.
+  par: Int,
+  selected: Size = 0,
+  turns: Int = 0,  // including those that hints made
+  hints: Int = 0,
+  // This is none once the player has turned a ring.
+  last_hint: Hint? = none,
+}
+
+pub type Game {
+  // The latest deal at each level, from easiest to hardest.
+  deals: List<Puzzle>,
+  rng: Rng,
+  pub readonly level: Size,
+  pub readonly round: Round,
+}
+  claim @level < @deals.size
+  claim @round.selected < @round.puzzle.ring_count()
+
+fn start_round(take puzzle: Puzzle) -> Round {
+  Round { par: solver.nearest_win(puzzle).turns, puzzle }
+}
+
+// Returns none if no puzzle could be made from these words.
+pub fn Game.new(take dictionary: Dictionary, seed: Int) -> Game? {
+  words = Frozen.of(dictionary)
+  var rng = random.new(seed), deals = List<Puzzle>()
+  for level in dealer.levels(words.value) {
+    if dealer.deal(words, level, edit rng) is some(puzzle) { deals.push(puzzle) }
+  }
+
+  round = start_round(try deals.first())
+  Game { deals, rng, level: 0, round }
+}
+
+pub fn Game.level_count(self) -> Size { @deals.size }
+pub fn Game.is_last_level(self) -> Bool { @level == @level_count() - 1 }
+pub fn Game.is_won(self) -> Bool { @round.puzzle.is_solved() }
+
+pub fn Game.deal(edit self, level: Int) {
+  require 0 <= level < @level_count()
+
+  // With an odd word file the dealer can be unlucky, and then the level's last deal is used again.
+  last = @deals[level]
+  shape = Level { rings: last.ring_count(), spokes: last.spoke_count() }
+  if dealer.deal(last.dictionary, shape, edit @rng) is some(puzzle) { @deals[level] = puzzle }
+  @level = level
+  @round = start_round(@deals[level])
+}
+
+pub fn Game.select_outer(edit self) {
+  if @round.selected + 1 < @round.puzzle.ring_count() { @round.selected += 1 }
+}
+
+pub fn Game.select_inner(edit self) {
+  if @round.selected > 0 { @round.selected -= 1 }
+}
+
+// Turns the selected ring. The rings lock at a win, so that a held key can't run past it.
+pub fn Game.turn(edit self, direction: Direction) {
+  if @is_won() { return }
+  @round.puzzle.turn(Turn { ring: @round.selected, direction })
+  @round.turns += 1
+  @round.last_hint = none
+}
+
+// Selects a ring and turns it one notch toward the nearest win.
+pub fn Game.take_hint(edit self) {
+  turn = solver.hint(@round.puzzle) else return
+  @round.puzzle.turn(turn)
+  @round.selected = turn.ring
+  @round.turns += 1
+  @round.hints += 1
+  @round.last_hint = Hint { turn, turns_left: solver.nearest_win(@round.puzzle).turns }
+}

@@ -1,0 +1,67 @@
+fn new_game(seed: Int) -> Game {
+  Game.new(Dictionary.built_in(), seed) else panic("nothing was dealt")
+}
+
+test "there's no game without a puzzle" {
+  expect Game.new(Dictionary.parse(each("", "cat", "cat bird", "cat bat hat")), 1) is none
+}
+
+test "a level that can't be scrambled is left out" {
+  game = Game.new(Dictionary.parse("cat bat hat bird fish"), 1) else panic("nothing was dealt")
+  expect game.level_count() == 1 and game.round.puzzle.ring_count() == 4
+}
+
+test "the selection stops at the innermost ring and at the outermost" {
+  var game = new_game(1)
+  game.select_inner()
+  expect game.round.selected == 0
+  for _ in 0..5 { game.select_outer() }
+  expect game.round.selected == 2
+}
+
+test "hints alone win every level in par, and then the rings lock" {
+  var game = new_game(2)
+  for level in 0..game.level_count() {
+    game.deal(level)
+    for left in reverse 0..game.round.par {
+      expect not game.is_won()
+      game.take_hint()
+      expect game.round.last_hint?.turns_left == left
+    }
+
+    game.turn(:clockwise)
+    game.take_hint()
+    expect game.is_won()
+    expect game.round.turns == game.round.par and game.round.hints == game.round.par
+  }
+}
+
+test "a new deal has new words, and starts its counts again" {
+  var game = new_game(3)
+  first_words = game.round.puzzle.words
+  game.select_outer()
+  game.take_hint()
+  game.deal(0)
+  expect game.round.puzzle.words != first_words
+  expect game.round.turns == 0 and game.round.hints == 0 and game.round.last_hint is none
+}
+
+type Move = outer | inner | turn(Direction) | hint
+
+test "hints finish the puzzle from wherever the player has left it" (seed: Int, moves: List<Move>) {
+  words = Dictionary.parse("bird fish frog goat wolf duck")
+  var game = Game.new(words, seed) else panic("nothing was dealt")
+  game.deal(1)
+  for move in moves {
+    match move {
+      :outer => game.select_outer()
+      :inner => game.select_inner()
+      :turn(direction) => game.turn(direction)
+      :hint => game.take_hint()
+    }
+  }
+
+  // None of the four rings is more than three notches from its planned place.
+  for _ in 0..12 { game.take_hint() }
+  expect game.is_won()
+}
