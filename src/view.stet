@@ -2,6 +2,7 @@
 import extra/term_ui as ui
 import extra/tui { Run, Style }
 import ./game { Game, Round }
+import ./wheel
 
 const sidebar_columns = 22
 const arrows: List<Text> = ["↑", "↗", "→", "↘", "↓", "↙", "←", "↖"]
@@ -14,7 +15,7 @@ const success = Style { color: :green, bold: true }
 // `if ui.is_pressed(…)` or `if ui.every(…)`.
 pub fn show(edit current: Game) {
   ui.row(height: :fill, () => {
-    ui.spacer()
+    ui.canvas((edit frame) => wheel.draw(edit frame, current.round.puzzle, current.round.selected))
     sidebar(current)
   })
 
@@ -68,8 +69,7 @@ fn sidebar(current: Game) {
 fn spoke_line(round: Round, spoke: Int) -> List<Run> {
   is_lit = round.puzzle.is_lit(spoke)
   style = if is_lit { success } else { Style {} }
-  arrow = arrows[spoke * arrows.size / round.puzzle.spoke_count()]
-  var runs: List<Run> = [Run { text: arrow, style: faint }]
+  var runs: List<Run> = [Run { text: arrow(spoke, round.puzzle.spoke_count()), style: faint }]
   for ring, letter in round.puzzle.reading(spoke) {
     is_selected = ring == round.selected and not round.puzzle.is_solved()
     runs.push(Run { text: " " })
@@ -78,6 +78,11 @@ fn spoke_line(round: Round, spoke: Int) -> List<Run> {
 
   if is_lit { runs.push(Run { text: " ✓", style }) }
   runs
+}
+
+// The arrow that points most nearly along a spoke.
+fn arrow(spoke: Int, spokes: Int) -> Text {
+  arrows[(2 * spoke * arrows.size + spokes) / (2 * spokes)]
 }
 
 fn message(current: Game) -> Text {

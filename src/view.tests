@@ -83,3 +83,19 @@ test "the levels stop at both ends, and a win at the last deals another" {
   expect player.press("\r").contains("Level 12 of") and not player.current.is_won()
   expect player.press("-").contains("Level 11 of")
 }
+
+test "the arrows point along the spokes" {
+  expect List.filled_by(6, spoke => arrow(spoke, 6)).join("") == "↑↗↘↓↙↖"
+  expect List.filled_by(8, spoke => arrow(spoke, 8)).join("") == "↑↗→↘↓↙←↖"
+}
+
+test "any keys can be played on a screen of any size" (columns: u8, rows: u8, choices: List<u8>) {
+  var player = Player.new()
+  player.session.resize((Int(columns) / 2, Int(rows) / 4))
+  player.press("")
+  for choice in choices.first_items(12) {
+    events = player.session.active_events()
+    player.session.send_event(events[choice % events.size])
+    player.press("")
+  }
+}

@@ -1,0 +1,85 @@
+// Draws the rings as bands of color, crossed by a beam for each spoke.
+import extra/tui { Color, Frame, Style }
+import ./layout { Cell, Layout, Polar }
+import ./puzzle { Puzzle }
+
+// The colors of a ring, of the beams that cross it, and of those whose spokes are lit.
+table Paint | band: u8 | beam: u8 | lit_beam: u8 {
+  even      | 236      | 240      | 28
+  odd       | 53       | 96       | 28
+  selected  | 26       | 33       | 34
+  won_even  | 94       | 28       | 28
+  won_odd   | 136      | 28       | 28
+}
+
+const letter_color: Color = :numbered(231)
+
+// All that a picture of the wheel depends on.
+type Scene { layout: Layout, paints: List<Paint>, lit: List<Bool> }
+
+pub fn draw(edit frame: Frame, puzzle: Puzzle, selected: Size) {
+  layout = Layout.fit(frame.columns, frame.rows, puzzle.ring_count(), puzzle.spoke_count()) else {
+    frame.put(0, frame.rows / 2, "Enlarge the window", Style {})
+    frame.put(0, frame.rows / 2 + 1, "to see the rings.", Style {})
+    return
+  }
+
+  scene = Scene {
+    layout,
+    paints: List.filled_by(
+      puzzle.ring_count(),
+      ring => paint_of(ring, selected, puzzle.is_solved()),
+    ),
+    lit: List.filled_by(puzzle.spoke_count(), spoke => puzzle.is_lit(spoke)),
+  }
+
+  scene.draw_bands(edit frame)
+  hub = if puzzle.is_solved() { "★" } else { "•" }
+  frame.put(layout.center.column, layout.center.row, hub, Style { color: :yellow })
+  scene.draw_letters(edit frame, puzzle)
+}
+
+fn paint_of(ring: Int, selected: Size, is_won: Bool) -> Paint {
+  if is_won {
+    return if ring % 2 == 0 { :won_even } else { :won_odd }
+  }
+
+  if ring == selected { :selected } else if ring % 2 == 0 { :even } else { :odd }
+}
+
+// Each cell is painted as two square halves, which makes the curves twice as smooth.
+fn Scene.draw_bands(self, edit frame: Frame) {
+  for row in 0..frame.rows {
+    for column in 0..frame.columns {
+      top = @color_at(@layout.polar(F64(column), F64(row) - 0.25))
+      bottom = @color_at(@layout.polar(F64(column), F64(row) + 0.25))
+      if top == bottom {
+        frame.put(column, row, " ", Style { background: top })
+      } else if top is :usual {
+        frame.put(column, row, "▄", Style { color: bottom })
+      } else {
+        frame.put(column, row, "▀", Style { color: top, background: bottom })
+      }
+    }
+  }
+}
+
+fn Scene.color_at(self, point: Polar) -> Color {
+  ring = @layout.ring_at(point) else return :usual
+  spoke = @layout.spoke_at(point) else return :numbered(@paints[ring].band)
+  @beam_color(ring, spoke)
+}
+
+fn Scene.beam_color(self, ring: Int, spoke: Int) -> Color {
+  :numbered(if @lit[spoke] { @paints[ring].lit_beam } else { @paints[ring].beam })
+}
+
+fn Scene.draw_letters(self, edit frame: Frame, puzzle: Puzzle) {
+  for spoke in 0..puzzle.spoke_count() {
+    for ring, letter in puzzle.reading(spoke) {
+      cell = @layout.letter_cell(ring, F64(spoke))
+      style = Style { color: letter_color, background: @beam_color(ring, spoke), bold: true }
+      frame.put(cell.column, cell.row, "{letter}", style)
+    }
+  }
+}
