@@ -57,13 +57,24 @@ fn Layout.keeps_letters_apart(self) -> Bool {
   true
 }
 
+fn Layout.middle_of(self, ring: Int) -> F64 { @hub_radius + (F64(ring) + 0.5) * @ring_width }
+
 pub fn Layout.letter_cell(self, ring: Int, angle: F64) -> Cell {
-  radius = @hub_radius + (F64(ring) + 0.5) * @ring_width
+  radius = @middle_of(ring)
   radians = angle * tau / F64(@spokes)
   Cell {
     column: @center.column + nearest(radius * radians.sin() * columns_per_row),
     row: @center.row - nearest(radius * radians.cos()),
   }
+}
+
+// Cells along the middle of a ring, about a row apart, and spaced alike between all the spokes.
+pub fn Layout.track(self, ring: Int) -> List<Cell> {
+  steps_per_notch = nearest((@middle_of(ring) * tau / F64(@spokes)).ceil())
+  List.filled_by(
+    @spokes * steps_per_notch,
+    step => @letter_cell(ring, F64(step) / F64(steps_per_notch)),
+  )
 }
 
 // The middle of a cell has whole coordinates.

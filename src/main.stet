@@ -9,6 +9,7 @@ import extra/term_ui as ui
 import ./dictionary { Dictionary }
 import ./game { Game }
 import ./view
+import ./wheel
 
 // Turn the rings of letters until every spoke spells a word.
 data Options is cli.Cli {}
@@ -19,8 +20,9 @@ const time_to_stop = 5s
 // Takes over the terminal, runs the view until it ends, and then puts the terminal back.
 fn run_on_screen(edit current: Game) -> ui.Ending {
   (ending, received) = terminal.full_screen(time_to_stop, screen => with ScreenIo = screen.io() {
+    look: wheel.Look = if ScreenIo.palette() is :ansi256 | :true_color { :bands } else { :dots }
     ui.run(edit current, (edit draft, edit provider) => with ui.View = edit provider {
-      view.show(edit draft)
+      view.show(edit draft, look)
     })
   })
 

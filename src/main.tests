@@ -45,3 +45,13 @@ test "it says so if there's no terminal" {
   Terminal.attached = false
   expect main() == 1 and Log.lines.any(line => line.contains("can't use the terminal"))
 }
+
+test "the rings are bands of color only if the terminal has the colors" {
+  run_as_written()
+  has_colors = each(true, false)
+  Env.vars["TERM"] = "xterm-256color"
+  if not has_colors { Env.vars["NO_COLOR"] = "1" }
+  Stdin.after(1s, "q")
+  expect main() == 0
+  expect last_screen().contains("▀") == has_colors and last_screen().contains("●") != has_colors
+}

@@ -13,9 +13,11 @@ const success = Style { color: :green, bold: true }
 
 // This runs again after every key or timer, so change the state only inside a handler, such as
 // `if ui.is_pressed(…)` or `if ui.every(…)`.
-pub fn show(edit current: Game) {
+pub fn show(edit current: Game, look: wheel.Look) {
   ui.row(height: :fill, () => {
-    ui.canvas((edit frame) => wheel.draw(edit frame, current.round.puzzle, current.round.selected))
+    ui.canvas(
+      (edit frame) => wheel.draw(edit frame, current.round.puzzle, current.round.selected, look)
+    )
     sidebar(current)
   })
 

@@ -18,7 +18,9 @@ fn Player.new() -> Player {
 // Returns the text on the screen after these keys are typed.
 fn Player.press(edit self, keys: Str) -> ignorable Text {
   @session.send_keys(keys)
-  @session.render((edit provider) => with ui.View = edit provider { show(edit @current) }).text()
+  @session
+    .render((edit provider) => with ui.View = edit provider { show(edit @current, :bands) })
+    .text()
 }
 
 fn Player.round(self) -> Round { @current.round }

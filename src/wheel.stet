@@ -1,4 +1,4 @@
-// Draws the rings as bands of color, crossed by a beam for each spoke.
+// Draws the rings, with a beam across them for each spoke.
 import extra/tui { Color, Frame, Style }
 import ./layout { Cell, Layout, Polar }
 import ./puzzle { Puzzle }
@@ -14,27 +14,33 @@ table Paint | band: u8 | beam: u8 | lit_beam: u8 {
 
 const letter_color: Color = :numbered(231)
 
-// All that a picture of the wheel depends on.
-type Scene { layout: Layout, paints: List<Paint>, lit: List<Bool> }
+// Bands need 256 colors. With fewer, each ring is a dotted line through its letters.
+pub type Look = bands | dots
 
-pub fn draw(edit frame: Frame, puzzle: Puzzle, selected: Size) {
+// All that a picture of the wheel depends on.
+type Scene { layout: Layout, look: Look, paints: List<Paint>, lit: List<Bool> }
+
+pub fn draw(edit frame: Frame, puzzle: Puzzle, selected: Size, look: Look) {
   layout = Layout.fit(frame.columns, frame.rows, puzzle.ring_count(), puzzle.spoke_count()) else {
     frame.put(0, frame.rows / 2, "Enlarge the window", Style {})
     frame.put(0, frame.rows / 2 + 1, "to see the rings.", Style {})
     return
   }
 
+  is_won = puzzle.is_solved()
   scene = Scene {
     layout,
-    paints: List.filled_by(
-      puzzle.ring_count(),
-      ring => paint_of(ring, selected, puzzle.is_solved()),
-    ),
+    look,
+    paints: List.filled_by(puzzle.ring_count(), ring => paint_of(ring, selected, is_won)),
     lit: List.filled_by(puzzle.spoke_count(), spoke => puzzle.is_lit(spoke)),
   }
 
-  scene.draw_bands(edit frame)
-  hub = if puzzle.is_solved() { "★" } else { "•" }
+  match look {
+    :bands => scene.draw_bands(edit frame)
+    :dots => scene.draw_dots(edit frame)
+  }
+
+  hub = if is_won { "★" } else { "•" }
   frame.put(layout.center.column, layout.center.row, hub, Style { color: :yellow })
   scene.draw_letters(edit frame, puzzle)
 }
@@ -74,12 +80,37 @@ fn Scene.beam_color(self, ring: Int, spoke: Int) -> Color {
   :numbered(if @lit[spoke] { @paints[ring].lit_beam } else { @paints[ring].beam })
 }
 
+// The dots leave a gap for each spoke, so that its letters stand out.
+fn Scene.draw_dots(self, edit frame: Frame) {
+  for ring, paint in @paints {
+    (dot, style) = if paint is :selected {
+      ("●", Style { color: :cyan })
+    } else {
+      ("·", Style { dim: true })
+    }
+
+    for cell in @layout.track(ring) {
+      if @layout.spoke_at(@layout.polar(F64(cell.column), F64(cell.row))) is none {
+        frame.put(cell.column, cell.row, dot, style)
+      }
+    }
+  }
+}
+
 fn Scene.draw_letters(self, edit frame: Frame, puzzle: Puzzle) {
   for spoke in 0..puzzle.spoke_count() {
     for ring, letter in puzzle.reading(spoke) {
       cell = @layout.letter_cell(ring, F64(spoke))
-      style = Style { color: letter_color, background: @beam_color(ring, spoke), bold: true }
-      frame.put(cell.column, cell.row, "{letter}", style)
+      frame.put(cell.column, cell.row, "{letter}", @letter_style(ring, spoke))
     }
+  }
+}
+
+fn Scene.letter_style(self, ring: Int, spoke: Int) -> Style {
+  match @look {
+    :bands => Style { color: letter_color, background: @beam_color(ring, spoke), bold: true }
+    :dots if @lit[spoke] => Style { color: :green, bold: true, reverse: true }
+    :dots if @paints[ring] is :selected => Style { color: :cyan, bold: true, underline: true }
+    :dots => Style { bold: true }
   }
 }

@@ -12,9 +12,14 @@ fn puzzle_of_unique_letters(rings: Size, spokes: Size) -> Puzzle {
   puzzle_of(words.join(" "), List.filled_by(rings, ring => ring % spokes))
 }
 
-fn picture(puzzle: Puzzle, selected: Size, size: (Int, Int) = usual_size) -> Frame {
+fn picture(
+  puzzle: Puzzle,
+  selected: Size,
+  size: (Int, Int) = usual_size,
+  look: Look = :bands,
+) -> Frame {
   var frame = Frame.new(size)
-  draw(edit frame, puzzle, selected)
+  draw(edit frame, puzzle, selected, look)
   frame
 }
 
@@ -54,7 +59,7 @@ fn expect_letters_in_place(frame: Frame, puzzle: Puzzle) {
 
 test "every wheel fits the usual terminal, with its letters in order along their spokes" {
   puzzle = puzzle_of_unique_letters(rings: each(3..=8), spokes: each(2..=8))
-  expect_letters_in_place(picture(puzzle, 0), puzzle)
+  expect_letters_in_place(picture(puzzle, 0, look: each(Look.all)), puzzle)
 }
 
 type Columns = Int where 0 <= it <= 120
@@ -87,4 +92,12 @@ test "only the spoke that's a word is green, and only the selected ring is blue"
 
 test "a win puts a star in the hub" {
   expect picture(puzzle_of("CAT DOG HEN", [1, 1, 1]), 0).text().contains("★")
+}
+
+test "without colors, a lit spoke and the selected ring still stand out" {
+  frame = picture(puzzle_of("CAT DOG HEN", [1, 0, 0], others: "HAT"), selected: 1, look: :dots)
+  expect "HATCOGDEN".char_list().filter(letter => style_of(frame, letter).reverse)
+    == ['H', 'A', 'T']
+  expect "COGDEN".char_list().filter(letter => style_of(frame, letter).underline) == ['O', 'E']
+  expect frame.text().contains("●") and not frame.text().contains("▀")
 }
