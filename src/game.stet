@@ -70,20 +70,24 @@ pub fn Game.select_inner(edit self) {
   if @round.selected > 0 { @round.selected -= 1 }
 }
 
-// Turns the selected ring. The rings lock at a win, so that a held key can't run past it.
-pub fn Game.turn(edit self, direction: Direction) {
-  if @is_won() { return }
-  @round.puzzle.turn(Turn { ring: @round.selected, direction })
+// Turns the selected ring. The rings lock at a win, so that a held key can't run past it, and
+// then this returns none.
+pub fn Game.turn(edit self, direction: Direction) -> ignorable Turn? {
+  if @is_won() { return none }
+  turn = Turn { ring: @round.selected, direction }
+  @round.puzzle.turn(turn)
   @round.turns += 1
   @round.last_hint = none
+  turn
 }
 
-// Selects a ring and turns it one notch toward the nearest win.
-pub fn Game.take_hint(edit self) {
-  turn = solver.hint(@round.puzzle) else return
+// Selects a ring and turns it one notch toward the nearest win. Returns none after a win.
+pub fn Game.take_hint(edit self) -> ignorable Turn? {
+  turn = try solver.hint(@round.puzzle)
   @round.puzzle.turn(turn)
   @round.selected = turn.ring
   @round.turns += 1
   @round.hints += 1
   @round.last_hint = Hint { turn, turns_left: solver.nearest_win(@round.puzzle).turns }
+  turn
 }

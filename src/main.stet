@@ -18,10 +18,10 @@ data Options is cli.Cli {}
 const time_to_stop = 5s
 
 // Takes over the terminal, runs the view until it ends, and then puts the terminal back.
-fn run_on_screen(edit current: Game) -> ui.Ending {
+fn run_on_screen(edit app: view.App) -> ui.Ending {
   (ending, received) = terminal.full_screen(time_to_stop, screen => with ScreenIo = screen.io() {
     look: wheel.Look = if ScreenIo.palette() is :ansi256 | :true_color { :bands } else { :dots }
-    ui.run(edit current, (edit draft, edit provider) => with ui.View = edit provider {
+    ui.run(edit app, (edit draft, edit provider) => with ui.View = edit provider {
       view.show(edit draft, look)
     })
   })
@@ -33,9 +33,10 @@ fn run_on_screen(edit current: Game) -> ui.Ending {
 
 fn main() -> u8 {
   _ = cli.read<Options>("rings") catch e { return cli.report(e) }
-  var current = Game.new(Dictionary.built_in(), Random.below(Int.max_value()))
+  current = Game.new(Dictionary.built_in(), Random.below(Int.max_value()))
     else panic("the built-in words always make a puzzle")
-  ending = run_on_screen(edit current) catch e {
+  var app = view.App.new(current)
+  ending = run_on_screen(edit app) catch e {
     return io.report(1, "rings: can't use the terminal: {e}")
   }
 

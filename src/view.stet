@@ -2,8 +2,10 @@
 import extra/term_ui as ui
 import extra/tui { Run, Style }
 import ./game { Game, Round }
-import ./wheel
+import ./puzzle { Turn }
+import ./wheel { Look, Spin }
 
+const frame_time = 25ms
 const sidebar_columns = 22
 const arrows: List<Text> = ["↑", "↗", "→", "↘", "↓", "↙", "←", "↖"]
 const key_help = "↑↓ ring   ←→ turn   h hint   n new puzzle   +/- level   q quit"
@@ -11,36 +13,58 @@ const key_help = "↑↓ ring   ←→ turn   h hint   n new puzzle   +/- level 
 const faint = Style { dim: true }
 const success = Style { color: :green, bold: true }
 
+pub type App { current: Game, spin: Spin? = none }
+
+pub fn App.new(take current: Game) -> App { App { current } }
+
+fn App.turned(edit self, turn: Turn?) {
+  if turn is some(made) { @spin = Spin { turn: made } }
+}
+
+fn App.deal(edit self, level: Int) {
+  @current.deal(level)
+  @spin = none
+}
+
 // This runs again after every key or timer, so change the state only inside a handler, such as
 // `if ui.is_pressed(…)` or `if ui.every(…)`.
-pub fn show(edit current: Game, look: wheel.Look) {
+pub fn show(edit app: App, look: Look) {
+  draw(app.current, look, app.spin)
+  handle_keys(edit app)
+  if app.spin is some(spin) and ui.every("spin", frame_time) {
+    app.spin = if spin.frames_left > 1 {
+      Spin { ..spin, frames_left: spin.frames_left - 1 }
+    } else {
+      none
+    }
+  }
+}
+
+fn draw(current: Game, look: Look, spin: Spin?) {
+  round = current.round
   ui.row(height: :fill, () => {
-    ui.canvas(
-      (edit frame) => wheel.draw(edit frame, current.round.puzzle, current.round.selected, look)
-    )
+    ui.canvas((edit frame) => wheel.draw(edit frame, round.puzzle, round.selected, look, spin))
     sidebar(current)
   })
 
-  ui.label(
-    message(current),
-    style: if current.is_won() { success } else { Style {} },
-    align: :center,
-  )
-  ui.label(key_help, style: faint, align: :center)
-  handle_keys(edit current)
+  style = if current.is_won() { success } else { Style {} }
+  ui.label(message(current), style: style, align: :center)
+  ui.text(key_help, style: faint, align: :center)
 }
 
-fn handle_keys(edit current: Game) {
-  if ui.is_pressed(:up) { current.select_outer() }
-  if ui.is_pressed(:down) { current.select_inner() }
-  if ui.is_pressed(:right) { current.turn(:clockwise) }
-  if ui.is_pressed(:left) { current.turn(:counterclockwise) }
-  if is_typed("hH?") { current.take_hint() }
-  if is_typed("nN") { current.deal(current.level) }
-  if not current.is_last_level() and is_typed("+=") { current.deal(current.level + 1) }
-  if current.level > 0 and is_typed("-") { current.deal(current.level - 1) }
-  if current.is_won() and ui.is_pressed(:enter) {
-    current.deal(if current.is_last_level() { current.level } else { current.level + 1 })
+fn handle_keys(edit app: App) {
+  if ui.is_pressed(:up) { app.current.select_outer() }
+  if ui.is_pressed(:down) { app.current.select_inner() }
+  if ui.is_pressed(:right) { app.turned(app.current.turn(:clockwise)) }
+  if ui.is_pressed(:left) { app.turned(app.current.turn(:counterclockwise)) }
+  if is_typed("hH?") { app.turned(app.current.take_hint()) }
+
+  (level, is_last) = (app.current.level, app.current.is_last_level())
+  if is_typed("nN") { app.deal(level) }
+  if not is_last and is_typed("+=") { app.deal(level + 1) }
+  if level > 0 and is_typed("-") { app.deal(level - 1) }
+  if app.current.is_won() and ui.is_pressed(:enter) {
+    app.deal(if is_last { level } else { level + 1 })
   }
 
   if is_typed("qQ") { ui.quit() }

@@ -8,22 +8,32 @@ const right = "\x1b[C"
 const left = "\x1b[D"
 
 // A game, and the screen that it's on.
-type Player { current: Game, session: ui.Session }
+type Player { app: App, session: ui.Session }
 
 fn Player.new() -> Player {
   current = Game.new(Dictionary.built_in(), seed: 7) else panic("nothing was dealt")
-  Player { current, session: ui.Session.new((80, 24)) }
+  Player { app: App.new(current), session: ui.Session.new((80, 24)) }
 }
 
 // Returns the text on the screen after these keys are typed.
 fn Player.press(edit self, keys: Str) -> ignorable Text {
   @session.send_keys(keys)
   @session
-    .render((edit provider) => with ui.View = edit provider { show(edit @current, :bands) })
+    .render((edit provider) => with ui.View = edit provider { show(edit @app, :bands) })
     .text()
 }
 
-fn Player.round(self) -> Round { @current.round }
+fn Player.round(self) -> Round { @app.current.round }
+
+// Waits for a spinning ring to land, and returns the screen.
+fn Player.wait(edit self) -> Text {
+  for _ in 0..wheel.spin_frames {
+    @session.advance(frame_time)
+    @press("")
+  }
+
+  @press("")
+}
 
 // Makes the best turn with the arrow keys.
 fn Player.play_best_turn(edit self) {
@@ -56,7 +66,7 @@ test "up picks the next ring out, and right turns it clockwise" {
 test "a win lights every spoke, and only then does Enter go on to the next level" {
   var player = Player.new()
   expect player.press("\r").contains("Level 1 of")
-  while not player.current.is_won() { player.play_best_turn() }
+  while not player.app.current.is_won() { player.play_best_turn() }
   screen = player.press("")
   expect screen.contains("Perfect!") and screen.count("✓") == 4
   expect player.press("\r").contains("Level 2 of")
@@ -71,6 +81,19 @@ test "a hint says what it did, until the player turns a ring" {
   expect not player.press(up + down + right).contains("Hint:")
 }
 
+test "the star waits for the last ring to land, and then the screen is still" {
+  var player = Player.new()
+  expect not player.press("h".repeat(player.round().par)).contains("★")
+  expect player.wait().contains("★") and player.session.next_timeout() is none
+  expect player.press(right).contains("★")
+}
+
+test "a new deal stops the spin" {
+  var player = Player.new()
+  player.press(right + "n")
+  expect player.app.spin is none
+}
+
 test "n deals again at the same level" {
   var player = Player.new()
   first_words = player.round().puzzle.words
@@ -82,7 +105,7 @@ test "the levels stop at both ends, and a win at the last deals another" {
   expect player.press("-").contains("Level 1 of")
   expect player.press("+".repeat(15)).contains("Level 12 of")
   expect player.press("h".repeat(24)).contains("Press Enter for another puzzle.")
-  expect player.press("\r").contains("Level 12 of") and not player.current.is_won()
+  expect player.press("\r").contains("Level 12 of") and not player.app.current.is_won()
   expect player.press("-").contains("Level 11 of")
 }
 

@@ -1,7 +1,7 @@
 // Draws the rings, with a beam across them for each spoke.
 import extra/tui { Color, Frame, Style }
 import ./layout { Cell, Layout, Polar }
-import ./puzzle { Puzzle }
+import ./puzzle { Puzzle, Turn }
 
 // The colors of a ring, of the beams that cross it, and of those whose spokes are lit.
 table Paint | band: u8 | beam: u8 | lit_beam: u8 {
@@ -17,22 +17,29 @@ const letter_color: Color = :numbered(231)
 // Bands need 256 colors. With fewer, each ring is a dotted line through its letters.
 pub type Look = bands | dots
 
-// All that a picture of the wheel depends on.
-type Scene { layout: Layout, look: Look, paints: List<Paint>, lit: List<Bool> }
+// A turn that the puzzle has already made, and the picture is catching up with.
+pub data Spin { turn: Turn, frames_left: Int = spin_frames }
 
-pub fn draw(edit frame: Frame, puzzle: Puzzle, selected: Size, look: Look) {
+pub const spin_frames = 5
+
+// All that a picture of the wheel depends on.
+type Scene { layout: Layout, look: Look, spin: Spin?, paints: List<Paint>, lit: List<Bool> }
+
+pub fn draw(edit frame: Frame, puzzle: Puzzle, selected: Size, look: Look, spin: Spin?) {
   layout = Layout.fit(frame.columns, frame.rows, puzzle.ring_count(), puzzle.spoke_count()) else {
     frame.put(0, frame.rows / 2, "Enlarge the window", Style {})
     frame.put(0, frame.rows / 2 + 1, "to see the rings.", Style {})
     return
   }
 
-  is_won = puzzle.is_solved()
+  // Nothing lights up until the ring has landed.
+  is_won = spin is none and puzzle.is_solved()
   scene = Scene {
     layout,
     look,
+    spin,
     paints: List.filled_by(puzzle.ring_count(), ring => paint_of(ring, selected, is_won)),
-    lit: List.filled_by(puzzle.spoke_count(), spoke => puzzle.is_lit(spoke)),
+    lit: List.filled_by(puzzle.spoke_count(), spoke => spin is none and puzzle.is_lit(spoke)),
   }
 
   match look {
@@ -51,6 +58,18 @@ fn paint_of(ring: Int, selected: Size, is_won: Bool) -> Paint {
   }
 
   if ring == selected { :selected } else if ring % 2 == 0 { :even } else { :odd }
+}
+
+// How far a ring is drawn from where it stands, in notches clockwise.
+fn Scene.lag(self, ring: Int) -> F64 {
+  spin = @spin else return 0.0
+  if spin.turn.ring != ring { return 0.0 }
+  F64(-spin.turn.direction.step * spin.frames_left) / F64(spin_frames + 1)
+}
+
+// Each ring carries its part of a beam around with it.
+fn Scene.beam_at(self, ring: Int, point: Polar) -> Size? {
+  @layout.spoke_at(Polar { ..point, angle: point.angle - @lag(ring) })
 }
 
 // Each cell is painted as two square halves, which makes the curves twice as smooth.
@@ -72,7 +91,7 @@ fn Scene.draw_bands(self, edit frame: Frame) {
 
 fn Scene.color_at(self, point: Polar) -> Color {
   ring = @layout.ring_at(point) else return :usual
-  spoke = @layout.spoke_at(point) else return :numbered(@paints[ring].band)
+  spoke = @beam_at(ring, point) else return :numbered(@paints[ring].band)
   @beam_color(ring, spoke)
 }
 
@@ -90,7 +109,7 @@ fn Scene.draw_dots(self, edit frame: Frame) {
     }
 
     for cell in @layout.track(ring) {
-      if @layout.spoke_at(@layout.polar(F64(cell.column), F64(cell.row))) is none {
+      if @beam_at(ring, @layout.polar(F64(cell.column), F64(cell.row))) is none {
         frame.put(cell.column, cell.row, dot, style)
       }
     }
@@ -100,7 +119,7 @@ fn Scene.draw_dots(self, edit frame: Frame) {
 fn Scene.draw_letters(self, edit frame: Frame, puzzle: Puzzle) {
   for spoke in 0..puzzle.spoke_count() {
     for ring, letter in puzzle.reading(spoke) {
-      cell = @layout.letter_cell(ring, F64(spoke))
+      cell = @layout.letter_cell(ring, F64(spoke) + @lag(ring))
       frame.put(cell.column, cell.row, "{letter}", @letter_style(ring, spoke))
     }
   }

@@ -17,9 +17,10 @@ fn picture(
   selected: Size,
   size: (Int, Int) = usual_size,
   look: Look = :bands,
+  spin: Spin? = none,
 ) -> Frame {
   var frame = Frame.new(size)
-  draw(edit frame, puzzle, selected, look)
+  draw(edit frame, puzzle, selected, look, spin)
   frame
 }
 
@@ -100,4 +101,18 @@ test "without colors, a lit spoke and the selected ring still stand out" {
     == ['H', 'A', 'T']
   expect "COGDEN".char_list().filter(letter => style_of(frame, letter).underline) == ['O', 'E']
   expect frame.text().contains("●") and not frame.text().contains("▀")
+}
+
+test "a spinning ring's letters slide from the last spoke to the next, and the others stay put" {
+  turned = puzzle_of("CAT DOG HEN PIX", [0, 0, 1])
+  landed = picture(turned, 2)
+  var last = find(picture(puzzle_of("CAT DOG HEN PIX", [0, 0, 0]), 2), 'T')
+  for frames_left in reverse 1..=spin_frames {
+    spin = Spin { turn: Turn { ring: 2, direction: :clockwise }, frames_left }
+    frame = picture(turned, 2, spin: spin)
+    cell = find(frame, 'T')
+    expect last.column < cell.column < find(landed, 'T').column and last.row <= cell.row
+    expect find(frame, 'A') == find(landed, 'A')
+    last = cell
+  }
 }
