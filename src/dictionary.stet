@@ -12,7 +12,13 @@ pub type Dictionary { pub readonly words: Set<Word> }
 
 const everyday_words: [u8] = embed "words.txt"
 
-pub fn Dictionary.built_in() -> Dictionary { Dictionary.parse(everyday_words.utf8_lossy()) }
+pub fn Dictionary.built_in() -> Dictionary { Dictionary.from_bytes(everyday_words) }
+
+// Reads a word file. A byte that isn't UTF-8 spoils only the word that it's in.
+pub fn Dictionary.from_bytes(file: [u8]) -> Dictionary {
+  byte_order_mark = "\u{feff}"
+  Dictionary.parse(file.utf8_lossy().trim_prefix(byte_order_mark))
+}
 
 // Reads words that are separated by white space or commas, and leaves out those that can't go on
 // the rings.

@@ -27,3 +27,8 @@ test "no built-in word is left out or repeated, and there are plenty of each len
   for length in 3..=6 { expect dictionary.of_length(length).size >= 300 }
   expect dictionary.has("RING".char_list()) and not dictionary.has("RIGN".char_list())
 }
+
+test "a file's byte-order mark is ignored, and bad bytes lose only their own word" {
+  file = concat(["\u{feff}cat\ncaf", [0xe9], "\ndog"])
+  expect Dictionary.from_bytes(file).words.map(word => spell(word)) == ["CAT", "DOG"]
+}

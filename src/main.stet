@@ -1,4 +1,4 @@
-// rings
+// rings [FILE]
 //
 // Runs the game on the terminal until the player quits.
 import cli
@@ -6,13 +6,17 @@ import io
 import screen_io { ScreenIo }
 import terminal
 import extra/term_ui as ui
-import ./dictionary { Dictionary }
+import ./dictionary { Dictionary, max_letters, min_letters }
 import ./game { Game }
 import ./view
 import ./wheel
 
 // Turn the rings of letters until every spoke spells a word.
-data Options is cli.Cli {}
+data Options {
+  words: cli.File?,  // a list of words to play with, in place of the built-in one
+}
+
+Options is cli.Cli { words as "FILE" }
 
 // How long the program has to finish after a signal such as SIGTERM.
 const time_to_stop = 5s
@@ -31,10 +35,22 @@ fn run_on_screen(edit app: view.App) -> ui.Ending {
   ending
 }
 
+fn load_words(file: cli.File?) -> Dictionary {
+  path = file?.path() else return Dictionary.built_in()
+  Dictionary.from_bytes(io.read(path))
+}
+
+fn refuse_words() -> u8 {
+  lengths: LogLine = "of the same length, from {min_letters} to {max_letters} letters"
+  needed: LogLine = "two or more {lengths}, that make nonsense when they're mixed"
+  io.report(1, "rings: can't make a puzzle from those words. It needs {needed}.")
+}
+
 fn main() -> u8 {
-  _ = cli.read<Options>("rings") catch e { return cli.report(e) }
-  current = Game.new(Dictionary.built_in(), Random.below(Int.max_value()))
-    else panic("the built-in words always make a puzzle")
+  options = cli.read<Options>("rings") catch e { return cli.report(e) }
+  words = load_words(options.words) catch e { return io.report(1, "rings: can't read {e}") }
+  current = Game.new(words, Random.below(Int.max_value())) else return refuse_words()
+
   var app = view.App.new(current)
   ending = run_on_screen(edit app) catch e {
     return io.report(1, "rings: can't use the terminal: {e}")

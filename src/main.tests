@@ -1,10 +1,11 @@
 // These tests run the real main on a fake terminal. Time is simulated, so waiting takes no time.
 import sockets { FakeSignals }
-import system { FakeEnv, FakeLog, FakeStdin, FakeStdout }
+import system { FakeDisk, FakeEnv, FakeLog, FakeStdin, FakeStdout }
 import unix { FakeTerminal }
 import extra/tui
 
 with Env = FakeEnv.new(),
+  Fs, Disk = FakeDisk.new(),
   Log = FakeLog.new(),
   Signals = FakeSignals.new(),
   Stdin = FakeStdin { input: [], stays_open: true },
@@ -54,4 +55,33 @@ test "the rings are bands of color only if the terminal has the colors" {
   Stdin.after(1s, "q")
   expect main() == 0
   expect last_screen().contains("▀") == has_colors and last_screen().contains("●") != has_colors
+}
+
+fn pass_word_file(text: Str) {
+  Env.arguments = ["words.txt"]
+  Fs.files["words.txt"] = copy text.bytes
+}
+
+test "a word file takes the place of the built-in words" {
+  run_as_written()
+  pass_word_file("Zürich\nlondon\nlisbon\n")
+  Stdin.after(1s, "hhhhhh")
+  Stdin.after(2s, "q")
+  expect main() == 0
+  screen = last_screen()
+  expect screen.lines().any(line => line.trim_end().ends_with("Level 1 of 1"))
+  expect ["Z Ü R I C H ✓", "L O N D O N ✓", "L I S B O N ✓"].all(word => screen.contains(word))
+}
+
+test "a word file that makes no puzzle is refused before the screen is taken" {
+  run_as_written()
+  pass_word_file(each("", "cat bird", "cat bat hat", "to be or"))
+  expect main() == 1 and Log.lines.any(line => line.contains("can't make a puzzle"))
+  expect Stdout.out.is_empty()
+}
+
+test "it says so if the word file is missing" {
+  run_as_written()
+  Env.arguments = ["lost.txt"]
+  expect main() == 1 and Log.lines.any(line => line.contains(`can't read "lost.txt"`))
 }

@@ -1,8 +1,8 @@
 // Types into the built program, PROGRAM, on a terminal of its own, and checks what it draws.
-//
-// Keep this to starting, a key or two and quitting. Test whole screens with a ui.Session.
 import exec
+import io
 import net
+import random
 import settings
 import tasks
 import extra/tui
@@ -15,6 +15,34 @@ fn wait_for(terminal: net.Conn, edit screen: tui.Pane, text: Str) {
   }
 }
 
+// Types each group of keys and waits for the text that's beside it, and then quits.
+fn play(child: exec.Child, steps: [(Str, Str)]) {
+  terminal = Exec.stream(child, :input) else panic("it has no terminal")
+  var screen = tui.Pane.new(80, 24, 0)
+  wait_for(terminal, edit screen, "Level 1 of")
+  for (keys, text) in steps {
+    terminal.add(keys.bytes)
+    wait_for(terminal, edit screen, text)
+  }
+
+  terminal.add("q".bytes)
+
+  // Read to the end, since it can't end while the terminal's buffer is full.
+  while tasks.limit_waits(10s, () => terminal.next()) is not none {}
+  if not exec.wait_for_end(child) is :exited(0) { panic("it didn't end cleanly") }
+}
+
+// A million made-up words, which is more than any real dictionary has.
+fn huge_word_list() -> Text {
+  var rng = random.new(1), list = ""
+  for _ in 0..1_000_000 {
+    for _ in 0..rng.between(4, 8) { list.push(u8(rng.between('a', 'z'))) }
+    list.push('\n')
+  }
+
+  list
+}
+
 fn main() {
   program = settings.program("PROGRAM") else panic("PROGRAM isn't set")
   options = exec.Start {
@@ -25,16 +53,10 @@ fn main() {
     input_permit: exec.any_input(),
   }
 
-  // To pass arguments, write "{program} ARG" in place of `program`.
-  :started(child) = exec.start(program, options) else panic("it didn't start")
-  terminal = Exec.stream(child, :input) else panic("it has no terminal")
-  var screen = tui.Pane.new(80, 24, 0)
-  wait_for(terminal, edit screen, "Level 1 of 12")
-  terminal.add("+".bytes)
-  wait_for(terminal, edit screen, "Level 2 of 12")
-  terminal.add("q".bytes)
+  :started(usual) = exec.start(program, options) else panic("it didn't start")
+  play(usual, [("\x1b[A\x1b[C", "Turns 1"), ("hhhhhh", "★"), ("\r", "Level 2 of 12")])
 
-  // Read to the end, since it can't end while the terminal's buffer is full.
-  while tasks.limit_waits(10s, () => terminal.next()) is not none {}
-  if not exec.wait_for_end(child) is :exited(0) { panic("it didn't end cleanly") }
+  io.save("words.txt", huge_word_list())
+  :started(huge) = exec.start("{program} words.txt", options) else panic("it didn't start")
+  play(huge, [("+".repeat(14), "Level 15 of 15"), ("h".repeat(32), "Words 8 of 8")])
 }
