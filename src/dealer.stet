@@ -32,6 +32,8 @@ fn Level.arrangements(self) -> Int { @spokes.pow(@rings - 1) }
 // Returns none if there are too few words, or if every scramble that was tried was already solved,
 // as all those of CAT, BAT and HAT are.
 pub fn deal(dictionary: Frozen<Dictionary>, level: Level, edit rng: Rng) -> Puzzle? {
+  claim if result is some(dealt) { not dealt.wins_at(dealt.position) }
+
   candidates = dictionary.of_length(level.rings)
   if candidates.size < level.spokes { return none }
 

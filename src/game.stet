@@ -29,6 +29,7 @@ pub type Game {
   pub readonly round: Round,
 }
   claim @level < @deals.size
+  claim every dealt in @deals { not dealt.wins_at(dealt.position) }
   claim @round.selected < @round.puzzle.ring_count()
 
 fn start_round(take puzzle: Puzzle) -> Round {
@@ -37,6 +38,8 @@ fn start_round(take puzzle: Puzzle) -> Round {
 
 // Returns none if no puzzle could be made from these words.
 pub fn Game.new(take dictionary: Dictionary, seed: Int) -> Game? {
+  claim if result is some(started) { not started.is_won() }
+
   words = Frozen.of(dictionary)
   var rng = random.new(seed), deals = List<Puzzle>()
   for level in dealer.levels(words.value) {
@@ -49,10 +52,16 @@ pub fn Game.new(take dictionary: Dictionary, seed: Int) -> Game? {
 
 pub fn Game.level_count(self) -> Size { @deals.size }
 pub fn Game.is_last_level(self) -> Bool { @level == @level_count() - 1 }
-pub fn Game.is_won(self) -> Bool { @round.puzzle.is_solved() }
+
+pub fn Game.is_won(self) -> Bool {
+  claim result == @round.puzzle.wins_at(@round.puzzle.position)
+
+  @round.puzzle.is_solved()
+}
 
 pub fn Game.deal(edit self, level: Int) {
   require 0 <= level < @level_count()
+  claim @level == level and not @is_won()
 
   // With an odd word file the dealer can be unlucky, and then the level's last deal is used again.
   last = @deals[level]

@@ -28,6 +28,28 @@ pub type Puzzle {
   claim every word in @words { word.size == @position.size and @dictionary.words.has(word) }
   claim every offset in @position { 0 <= offset < @words.size }
 
+// What a spoke spells when the rings stand at these offsets. Claims use this in place of the code's
+// `reading_at`.
+pub spec fn Puzzle.spells(self, offsets: [Int], spoke: Int) -> [Char] {
+  range_list(0, offsets.size)
+    .map(ring => @words[(spoke - offsets[ring]).floor_mod(@words.size)][ring])
+}
+
+// A win is any position of all the rings at which every spoke is in the dictionary.
+pub spec fn Puzzle.wins_at(self, position: [Int]) -> Bool {
+  position.size == @position.size
+    and (every offset in position { 0 <= offset < @words.size })
+    and every spoke in 0..@words.size { @dictionary.words.has(@spells(position, spoke)) }
+}
+
+// Every puzzle has a win, however its rings have been turned.
+pub proof fn planned_words_win(puzzle: Puzzle, planned: [Int]) {
+  require planned.size == puzzle.position.size, every offset in planned { offset == 0 }
+  claim puzzle.wins_at(planned)
+
+  prove every spoke in 0..puzzle.words.size { puzzle.spells(planned, spoke) == puzzle.words[spoke] }
+}
+
 pub fn Puzzle.new(
   take dictionary: Frozen<Dictionary>,
   take words: List<Word>,
@@ -60,6 +82,7 @@ pub fn Puzzle.allows(self, offsets: [Int]) -> Bool {
 // What a spoke would read from the center outward, as far as there are offsets for the rings.
 pub fn Puzzle.reading_at(self, offsets: [Int], spoke: Int) -> Word {
   require @allows(offsets), 0 <= spoke < @spoke_count()
+  claim result == @spells(offsets, spoke)
 
   List.filled_by(offsets.size, ring => @letter(ring, offsets[ring], spoke))
 }
@@ -72,6 +95,7 @@ pub fn Puzzle.reading(self, spoke: Int) -> Word {
 
 pub fn Puzzle.is_lit(self, spoke: Int) -> Bool {
   require 0 <= spoke < @spoke_count()
+  claim result == @dictionary.words.has(@spells(@position, spoke))
 
   @dictionary.has(@reading(spoke))
 }
@@ -86,11 +110,20 @@ pub fn Puzzle.lit_count(self) -> Int {
 }
 
 pub fn Puzzle.is_solved(self) -> Bool {
+  claim result == @wins_at(@position)
+
   every spoke in 0..@spoke_count() { @is_lit(spoke) }
 }
 
 pub fn Puzzle.turn(edit self, turn: Turn) {
   require turn.ring < @ring_count()
+
+  // Only that ring moves, and by one notch.
+  claim identical(self, Puzzle { ..old self, position: @position })
+  claim @position == (old @position).with_item_at(
+    turn.ring,
+    ((old @position)[turn.ring] + turn.direction.step).floor_mod(@words.size),
+  )
 
   @position[turn.ring] = (@position[turn.ring] + turn.direction.step).floor_mod(@spoke_count())
 }
