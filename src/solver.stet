@@ -1,12 +1,31 @@
 // Finds the win that's fewest turns away, planned or not, and the first turn toward it.
+part solver_proofs
+
 import ./dictionary { Word }
-import ./puzzle { Position, Puzzle, Turn }
+import ./puzzle { Position, Puzzle, Turn, planned_words_win }
 
 // A winning position, and how many turns it takes to get there.
 pub data Win { position: Position, turns: Int }
 
+// The turns that it takes to bring the innermost rings, or all of them, to these offsets, when each
+// goes the shorter way around.
+pub spec fn distance(puzzle: Puzzle, offsets: [Int]) -> Int {
+  range_list(0, offsets.size)
+    .sum(ring => shorter_way(puzzle.position[ring], offsets[ring], puzzle.words.size))
+}
+
+pub spec fn shorter_way(from: Int, to: Int, spokes: Int) -> Int {
+  min((to - from).floor_mod(spokes), (from - to).floor_mod(spokes))
+}
+
 pub fn nearest_win(puzzle: Puzzle) -> Win {
+  claim puzzle.wins_at(result.position) and result.turns == distance(puzzle, result.position)
+  claim every goal: [Int] {
+    if puzzle.wins_at(goal) { result.turns <= distance(puzzle, goal) }
+  }
+
   planned = List.filled(puzzle.ring_count(), 0)
+  proof planned_words_win(puzzle, planned)
   var best = Win { position: planned, turns: turns_to(puzzle, planned) }
   search(puzzle, word_beginnings(puzzle), [], edit best)
   best
@@ -28,10 +47,19 @@ pub fn hint(puzzle: Puzzle) -> Turn? {
 // Tries each way to set the remaining rings once the inner ones stand at `offsets`, and keeps any
 // win that's nearer than `best`.
 fn search(puzzle: Puzzle, beginnings: Set<Word>, offsets: [Int], edit best: Win) {
+  proved require puzzle.allows(offsets), are_beginnings(puzzle, beginnings)
+  proved require is_real(puzzle, best)
+  claim is_real(puzzle, best) and best.turns <= old best.turns
+  claim none_nearer(puzzle, offsets, best.turns)
+
   turns = turns_to(puzzle, offsets)
+  proof more_rings_take_longer(puzzle, offsets)
   if turns >= best.turns { return }
   for spoke in 0..puzzle.spoke_count() {
-    if not beginnings.has(puzzle.reading_at(offsets, spoke)) { return }
+    if not beginnings.has(puzzle.reading_at(offsets, spoke)) {
+      proof dead_end(puzzle, beginnings, offsets, spoke, best.turns)
+      return
+    }
   }
 
   if offsets.size == puzzle.ring_count() {
@@ -40,12 +68,19 @@ fn search(puzzle: Puzzle, beginnings: Set<Word>, offsets: [Int], edit best: Win)
   }
 
   for offset in 0..puzzle.spoke_count() {
+    invariant is_real(puzzle, best) and best.turns <= old best.turns
+    invariant every tried in 0..offset { none_nearer(puzzle, offsets + [tried], best.turns) }
+
     search(puzzle, beginnings, offsets + [offset], edit best)
   }
+
+  proof all_offsets_tried(puzzle, offsets, best.turns)
 }
 
 // Every beginning of every word that these rings can spell, from none of its letters to all.
 fn word_beginnings(puzzle: Puzzle) -> Set<Word> {
+  claim are_beginnings(puzzle, result)
+
   var beginnings = Set<Word>()
   for word in puzzle.dictionary.words {
     if not can_spell(puzzle, word) { continue }
@@ -56,12 +91,16 @@ fn word_beginnings(puzzle: Puzzle) -> Set<Word> {
 }
 
 fn can_spell(puzzle: Puzzle, word: [Char]) -> Bool {
+  claim result == is_on_rings(puzzle, word)
+
   word.size == puzzle.ring_count()
     and every ring in 0..word.size { puzzle.words.any(planned => planned[ring] == word[ring]) }
 }
 
-// The turns that it takes to bring the innermost rings, or all of them, to these offsets.
 fn turns_to(puzzle: Puzzle, offsets: [Int]) -> Int {
+  proved require puzzle.allows(offsets)
+  claim result == distance(puzzle, offsets)
+
   var turns = 0
   for ring, offset in offsets {
     turns += notches_between(puzzle.position[ring], offset, puzzle.spoke_count())
@@ -72,6 +111,9 @@ fn turns_to(puzzle: Puzzle, offsets: [Int]) -> Int {
 
 // Counts the shorter way around a ring.
 fn notches_between(from: Int, to: Int, spokes: Int) -> Int {
+  proved require 0 <= from < spokes, 0 <= to < spokes
+  claim result == shorter_way(from, to, spokes)
+
   apart = (from - to).abs()
   min(apart, spokes - apart)
 }

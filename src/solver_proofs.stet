@@ -1,0 +1,88 @@
+// Why the search can't miss a nearer win.
+part of solver
+
+spec fn is_real(puzzle: Puzzle, win: Win) -> Bool {
+  puzzle.wins_at(win.position) and win.turns == distance(puzzle, win.position)
+}
+
+// No win that has the inner rings at these offsets is under `turns` away.
+spec fn none_nearer(puzzle: Puzzle, offsets: [Int], turns: Int) -> Bool {
+  every goal: [Int] {
+    if puzzle.wins_at(goal) and offsets.is_prefix_of(goal) { turns <= distance(puzzle, goal) }
+  }
+}
+
+spec fn is_on_rings(puzzle: Puzzle, word: [Char]) -> Bool {
+  word.size == puzzle.position.size and every ring in 0..word.size {
+    any planned in puzzle.words { planned[ring] == word[ring] }
+  }
+}
+
+// Nothing that could become a word is missing, and whatever is of full length is a word.
+spec fn are_beginnings(puzzle: Puzzle, beginnings: Set<Word>) -> Bool {
+  (every word in puzzle.dictionary.words {
+    if is_on_rings(puzzle, word) {
+      every length in 0..=word.size { beginnings.has(word[..length]) }
+    }
+  })
+    and every found in beginnings {
+      if found.size == puzzle.position.size { puzzle.dictionary.words.has(found) }
+    }
+}
+
+proof fn more_rings_take_longer(puzzle: Puzzle, offsets: [Int]) {
+  require offsets.size <= puzzle.position.size
+  claim none_nearer(puzzle, offsets, distance(puzzle, offsets))
+
+  prove every goal: [Int] {
+    if puzzle.wins_at(goal) and offsets.is_prefix_of(goal) {
+      distance(puzzle, offsets) <= distance(puzzle, goal)
+    }
+  } by {
+    inner_rings_take_less(puzzle, goal, offsets.size)
+    prove goal[..offsets.size] == offsets
+  }
+}
+
+proof fn inner_rings_take_less(puzzle: Puzzle, goal: [Int], rings: Int) {
+  require 0 <= rings <= goal.size <= puzzle.position.size
+  claim distance(puzzle, goal[..rings]) <= distance(puzzle, goal)
+
+  spec inner = range_list(0, rings)
+    .sum(ring => shorter_way(puzzle.position[ring], goal[ring], puzzle.words.size))
+  spec outer = range_list(rings, goal.size)
+    .sum(ring => shorter_way(puzzle.position[ring], goal[ring], puzzle.words.size))
+  prove distance(puzzle, goal[..rings]) == inner
+  prove distance(puzzle, goal) == inner + outer
+  prove outer >= 0
+}
+
+// Once a spoke's first letters begin no word, the outer rings can't mend it.
+proof fn dead_end(puzzle: Puzzle, beginnings: Set<Word>, offsets: [Int], spoke: Int, turns: Int) {
+  require are_beginnings(puzzle, beginnings), offsets.size <= puzzle.position.size
+  require 0 <= spoke < puzzle.words.size, not beginnings.has(puzzle.spells(offsets, spoke))
+  claim none_nearer(puzzle, offsets, turns)
+
+  prove every goal: [Int] {
+    if puzzle.wins_at(goal) { not offsets.is_prefix_of(goal) }
+  } by {
+    prove is_on_rings(puzzle, puzzle.spells(goal, spoke))
+    prove beginnings.has(puzzle.spells(goal, spoke)[..offsets.size])
+    prove if offsets.is_prefix_of(goal) {
+      puzzle.spells(goal, spoke)[..offsets.size] == puzzle.spells(offsets, spoke)
+    }
+  }
+}
+
+proof fn all_offsets_tried(puzzle: Puzzle, offsets: [Int], turns: Int) {
+  require offsets.size < puzzle.position.size
+  require every tried in 0..puzzle.words.size { none_nearer(puzzle, offsets + [tried], turns) }
+  claim none_nearer(puzzle, offsets, turns)
+
+  prove every goal: [Int] {
+    if puzzle.wins_at(goal) and offsets.is_prefix_of(goal) { turns <= distance(puzzle, goal) }
+  } by {
+    prove none_nearer(puzzle, offsets + [goal[offsets.size]], turns)
+    prove (offsets + [goal[offsets.size]]).is_prefix_of(goal)
+  }
+}
