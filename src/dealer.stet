@@ -59,9 +59,7 @@ fn flaws(puzzle: Puzzle) -> Int {
 fn is_one_turn_from_winning(puzzle: Puzzle) -> Bool {
   for ring in 0..puzzle.ring_count() {
     for direction in Direction.all {
-      var turned = copy puzzle
-      turned.turn(Turn { ring, direction })
-      if turned.is_solved() { return true }
+      if puzzle.turned(Turn { ring, direction }).is_solved() { return true }
     }
   }
 

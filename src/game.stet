@@ -82,6 +82,15 @@ pub fn Game.select_inner(edit self) {
 // Turns the selected ring. The rings lock at a win, so that a held key can't run past it, and
 // then this returns none.
 pub fn Game.turn(edit self, direction: Direction) -> ignorable Turn? {
+  claim if (old self).is_won() {
+    identical(self, old self)
+  } else {
+    identical(@round.puzzle, (old @round.puzzle).turned(Turn {
+      ring: old @round.selected,
+      direction,
+    }))
+  }
+
   if @is_won() { return none }
   turn = Turn { ring: @round.selected, direction }
   @round.puzzle.turn(turn)
@@ -92,6 +101,16 @@ pub fn Game.turn(edit self, direction: Direction) -> ignorable Turn? {
 
 // Selects a ring and turns it one notch toward the nearest win. Returns none after a win.
 pub fn Game.take_hint(edit self) -> ignorable Turn? {
+  claim if (old self).is_won() {
+    identical(self, old self)
+  } else {
+    solver.is_from_winning(@round.puzzle, solver.nearest_win(old @round.puzzle).turns - 1)
+  }
+
+  // It can't cheat by changing the letters or the dictionary.
+  claim @round.puzzle.words == old @round.puzzle.words
+  claim identical(@round.puzzle.dictionary, old @round.puzzle.dictionary)
+
   turn = try solver.hint(@round.puzzle)
   @round.puzzle.turn(turn)
   @round.selected = turn.ring

@@ -127,3 +127,11 @@ pub fn Puzzle.turn(edit self, turn: Turn) {
 
   @position[turn.ring] = (@position[turn.ring] + turn.direction.step).floor_mod(@spoke_count())
 }
+
+pub fn Puzzle.turned(self, turn: Turn) -> Puzzle {
+  require turn.ring < @ring_count()
+
+  var after = copy self
+  after.turn(turn)
+  after
+}

@@ -2,7 +2,7 @@
 part solver_proofs
 
 import ./dictionary { Word }
-import ./puzzle { Position, Puzzle, Turn, planned_words_win }
+import ./puzzle { Direction, Position, Puzzle, Turn, max_spokes, planned_words_win }
 
 // A winning position, and how many turns it takes to get there.
 pub data Win { position: Position, turns: Int }
@@ -31,17 +31,43 @@ pub fn nearest_win(puzzle: Puzzle) -> Win {
   best
 }
 
+// Some win is this many turns away, and none is nearer.
+pub spec fn is_from_winning(puzzle: Puzzle, turns: Int) -> Bool {
+  (any goal: [Int] { puzzle.wins_at(goal) and distance(puzzle, goal) == turns })
+    and every goal: [Int] {
+      if puzzle.wins_at(goal) { turns <= distance(puzzle, goal) }
+    }
+}
+
 // Returns none if the puzzle is already solved.
 pub fn hint(puzzle: Puzzle) -> Turn? {
+  claim (result is none) == puzzle.wins_at(puzzle.position)
+  claim if result is some(turn) {
+    turn.ring < puzzle.position.size
+      and is_from_winning(puzzle.turned(turn), nearest_win(puzzle).turns - 1)
+  }
+
   goal = nearest_win(puzzle).position
+  proof no_distance_means_there(puzzle, goal)
+  proof no_distance_means_there(puzzle, puzzle.position)
   for ring, offset in puzzle.position {
+    invariant every inner in 0..ring { puzzle.position[inner] == goal[inner] }
+
     if offset == goal[ring] { continue }
-    clockwise_turns = (goal[ring] - offset).floor_mod(puzzle.spoke_count())
-    is_shorter = 2 * clockwise_turns <= puzzle.spoke_count()
-    return Turn { ring, direction: if is_shorter { :clockwise } else { :counterclockwise } }
+    turn = Turn { ring, direction: direction_toward(offset, goal[ring], puzzle.spoke_count()) }
+    proof one_turn_nearer(puzzle, puzzle.turned(turn), turn, goal)
+    return turn
   }
 
   none
+}
+
+fn direction_toward(from: Int, to: Int, spokes: Int) -> Direction {
+  proved require 0 <= from < spokes <= max_spokes, 0 <= to < spokes, from != to
+  claim shorter_way((from + result.step).floor_mod(spokes), to, spokes)
+    == shorter_way(from, to, spokes) - 1
+
+  if 2 * (to - from).floor_mod(spokes) <= spokes { :clockwise } else { :counterclockwise }
 }
 
 // Tries each way to set the remaining rings once the inner ones stand at `offsets`, and keeps any

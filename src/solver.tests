@@ -1,7 +1,6 @@
 import random
 import ./dictionary { spell }
 import ./helpers { puzzle_of, readings }
-import ./puzzle { Direction }
 
 // The plain model: tries every turn from every position reached so far, until one of them wins.
 fn fewest_turns(start: Puzzle) -> Int {
@@ -11,8 +10,7 @@ fn fewest_turns(start: Puzzle) -> Int {
     for puzzle in reached {
       for ring in 0..puzzle.ring_count() {
         for direction in Direction.all {
-          var turned = copy puzzle
-          turned.turn(Turn { ring, direction })
+          turned = puzzle.turned(Turn { ring, direction })
           if seen.add(turned.position) { next.push(turned) }
         }
       }

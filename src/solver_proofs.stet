@@ -1,4 +1,4 @@
-// Why the search can't miss a nearer win.
+// Why the search can't miss a nearer win, and why a hint gains a turn.
 part of solver
 
 spec fn is_real(puzzle: Puzzle, win: Win) -> Bool {
@@ -84,5 +84,63 @@ proof fn all_offsets_tried(puzzle: Puzzle, offsets: [Int], turns: Int) {
   } by {
     prove none_nearer(puzzle, offsets + [goal[offsets.size]], turns)
     prove (offsets + [goal[offsets.size]]).is_prefix_of(goal)
+  }
+}
+
+proof fn no_distance_means_there(puzzle: Puzzle, goal: [Int]) {
+  require goal.size == puzzle.position.size,
+    every offset in goal { 0 <= offset < puzzle.words.size }
+  claim distance(puzzle, goal) >= 0 and (distance(puzzle, goal) == 0) == (goal == puzzle.position)
+}
+
+spec fn is_after_turn(before: Puzzle, after: Puzzle, turn: Turn) -> Bool {
+  turn.ring < before.position.size
+    and identical(after.dictionary, before.dictionary)
+    and after.words == before.words
+    and after.position == before.position.with_item_at(
+      turn.ring,
+      (before.position[turn.ring] + turn.direction.step).floor_mod(before.words.size),
+    )
+}
+
+// What a turn gains on the way to `goal`, as far as its own ring goes.
+spec fn gain(before: Puzzle, after: Puzzle, ring: Int, goal: [Int]) -> Int {
+  shorter_way(before.position[ring], goal[ring], before.words.size)
+    - shorter_way(after.position[ring], goal[ring], before.words.size)
+}
+
+// A turn leaves the wins where they are, and brings none of them more than one turn nearer.
+proof fn effect_of_turn(before: Puzzle, after: Puzzle, turn: Turn, goal: [Int]) {
+  require is_after_turn(before, after, turn)
+  claim after.wins_at(goal) == before.wins_at(goal)
+  claim if before.wins_at(goal) {
+    distance(before, goal) - distance(after, goal) == gain(before, after, turn.ring, goal)
+      and gain(before, after, turn.ring, goal) <= 1
+  }
+
+  if before.wins_at(goal) {
+    sum_differs_at(
+      range_list(0, goal.size),
+      turn.ring,
+      ring => shorter_way(before.position[ring], goal[ring], before.words.size),
+      ring => shorter_way(after.position[ring], goal[ring], after.words.size),
+    )
+  }
+}
+
+proof fn one_turn_nearer(before: Puzzle, after: Puzzle, turn: Turn, nearest: [Int]) {
+  require is_after_turn(before, after, turn), before.wins_at(nearest)
+  require every goal: [Int] {
+    if before.wins_at(goal) { distance(before, nearest) <= distance(before, goal) }
+  }
+
+  require gain(before, after, turn.ring, nearest) == 1
+  claim is_from_winning(after, distance(before, nearest) - 1)
+
+  effect_of_turn(before, after, turn, nearest)
+  prove every goal: [Int] {
+    if after.wins_at(goal) { distance(before, nearest) - 1 <= distance(after, goal) }
+  } by {
+    effect_of_turn(before, after, turn, goal)
   }
 }
