@@ -55,10 +55,10 @@ pub fn Puzzle.new(
   take words: List<Word>,
   take position: Position,
 ) -> Puzzle {
-  require min_spokes <= words.size <= max_spokes
-  require min_letters <= position.size <= max_letters
-  require every word in words { word.size == position.size and dictionary.words.has(word) }
-  require every offset in position { 0 <= offset < words.size }
+  proved require min_spokes <= words.size <= max_spokes
+  proved require min_letters <= position.size <= max_letters
+  proved require every word in words { word.size == position.size and dictionary.words.has(word) }
+  proved require every offset in position { 0 <= offset < words.size }
 
   Puzzle { dictionary, words, position }
 }
