@@ -1,4 +1,5 @@
 // What the screen shows, and what each key does.
+import unicode
 import extra/term_ui as ui
 import extra/tui { Run, Style }
 import ./game { Game, Round }
@@ -98,7 +99,9 @@ fn spoke_line(round: Round, spoke: Int) -> List<Run> {
   var runs: List<Run> = [Run { text: arrow(spoke, round.puzzle.spoke_count()), style: faint }]
   for ring, letter in round.puzzle.reading(spoke) {
     is_selected = ring == round.selected and not round.puzzle.is_solved()
-    runs.push(Run { text: " " })
+
+    // Each letter gets two columns, and a wide one needs both.
+    if unicode.char_width(letter) == 1 { runs.push(Run { text: " " }) }
     runs.push(Run { text: "{letter}", style: Style { ..style, reverse: is_selected } })
   }
 

@@ -124,3 +124,11 @@ test "any keys can be played on a screen of any size" (columns: u8, rows: u8, ch
     player.press("")
   }
 }
+
+test "the longest words fit in the list, even in wide letters" {
+  words = Dictionary.parse("あいうえおかきく さしすせそたちつ")
+  current = Game.new(words, seed: 1) else panic("nothing was dealt")
+  var player = Player { app: App.new(current), session: ui.Session.new((80, 24)) }
+  screen = player.press("hhhh")
+  expect screen.contains("あいうえおかきく ✓") and screen.contains("さしすせそたちつ ✓")
+}
