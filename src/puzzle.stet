@@ -47,6 +47,7 @@ pub proof fn planned_words_win(puzzle: Puzzle, planned: [Int]) {
   require planned.size == puzzle.position.size, every offset in planned { offset == 0 }
   claim puzzle.wins_at(planned)
 
+  // Each spoke spells its planned word, which the type's claim puts in the dictionary.
   prove every spoke in 0..puzzle.words.size { puzzle.spells(planned, spoke) == puzzle.words[spoke] }
 }
 

@@ -49,10 +49,7 @@ pub fn hint(puzzle: Puzzle) -> Turn? {
 
   goal = nearest_win(puzzle).position
   proof no_distance_means_there(puzzle, goal)
-  proof no_distance_means_there(puzzle, puzzle.position)
   for ring, offset in puzzle.position {
-    invariant every inner in 0..ring { puzzle.position[inner] == goal[inner] }
-
     if offset == goal[ring] { continue }
     turn = Turn { ring, direction: direction_toward(offset, goal[ring], puzzle.spoke_count()) }
     proof one_turn_nearer(puzzle, puzzle.turned(turn), turn, goal)
@@ -95,6 +92,8 @@ fn search(puzzle: Puzzle, beginnings: Set<Word>, offsets: [Int], edit best: Win)
 
   for offset in 0..puzzle.spoke_count() {
     invariant is_real(puzzle, best) and best.turns <= old best.turns
+
+    // `best` only gets nearer, so the offsets that were tried stay ruled out.
     invariant every tried in 0..offset { none_nearer(puzzle, offsets + [tried], best.turns) }
 
     search(puzzle, beginnings, offsets + [offset], edit best)

@@ -40,21 +40,12 @@ proof fn more_rings_take_longer(puzzle: Puzzle, offsets: [Int]) {
     }
   } by {
     inner_rings_take_less(puzzle, goal, offsets.size)
-    prove goal[..offsets.size] == offsets
   }
 }
 
 proof fn inner_rings_take_less(puzzle: Puzzle, goal: [Int], rings: Int) {
   require 0 <= rings <= goal.size <= puzzle.position.size
   claim distance(puzzle, goal[..rings]) <= distance(puzzle, goal)
-
-  spec inner = range_list(0, rings)
-    .sum(ring => shorter_way(puzzle.position[ring], goal[ring], puzzle.words.size))
-  spec outer = range_list(rings, goal.size)
-    .sum(ring => shorter_way(puzzle.position[ring], goal[ring], puzzle.words.size))
-  prove distance(puzzle, goal[..rings]) == inner
-  prove distance(puzzle, goal) == inner + outer
-  prove outer >= 0
 }
 
 // Once a spoke's first letters begin no word, the outer rings can't mend it.
@@ -66,11 +57,7 @@ proof fn dead_end(puzzle: Puzzle, beginnings: Set<Word>, offsets: [Int], spoke: 
   prove every goal: [Int] {
     if puzzle.wins_at(goal) { not offsets.is_prefix_of(goal) }
   } by {
-    prove is_on_rings(puzzle, puzzle.spells(goal, spoke))
     prove beginnings.has(puzzle.spells(goal, spoke)[..offsets.size])
-    prove if offsets.is_prefix_of(goal) {
-      puzzle.spells(goal, spoke)[..offsets.size] == puzzle.spells(offsets, spoke)
-    }
   }
 }
 
@@ -83,7 +70,6 @@ proof fn all_offsets_tried(puzzle: Puzzle, offsets: [Int], turns: Int) {
     if puzzle.wins_at(goal) and offsets.is_prefix_of(goal) { turns <= distance(puzzle, goal) }
   } by {
     prove none_nearer(puzzle, offsets + [goal[offsets.size]], turns)
-    prove (offsets + [goal[offsets.size]]).is_prefix_of(goal)
   }
 }
 
