@@ -15,3 +15,19 @@
 5. Turning a ring moves that ring by one notch, and nothing else.
 6. What I see is the puzzle: every letter shows on its own ring and spoke, and a spoke is lit
    exactly when it's a word.
+
+## Other rules
+- The rings lock at a win, so that a held key can't run past it.
+- A hint selects the ring that it turns, and counts as a turn. Hints don't hold back the next level.
+- The selection and the levels stop at their ends. Enter after a win at the last level deals another.
+- H, N and Q work as capitals too, ? is a hint, and = is +.
+- The dealer avoids puzzles that one turn would win, where the words allow it.
+- Each length of word has levels of 4, 6 and 8 spokes, or as few as 2 if it's short of words. They're
+  ordered by the number of ways to set the rings.
+- A level is left out if 500 scrambles of it were all solved. If that happens at a later deal, the
+  level's last puzzle is dealt again.
+- A word file that can't be read, or that leaves no level, is refused with exit code 1.
+- Accents count, so É isn't E. A word with a byte that isn't UTF-8 is left out.
+- With fewer than 256 colors, or with NO_COLOR, the rings are dotted lines.
+- A window that's too small for the wheel says so, and the game can go on in the list of spokes.
+- Nothing is saved between runs.

@@ -1,7 +1,7 @@
 // The words that puzzles are made from, and that a spoke may spell.
 import unicode
 
-// A word has a ring for each letter, and eight rings are all that a 24-row terminal can show.
+// A word has a ring for each letter, and more than eight don't read clearly in 24 rows.
 pub const min_letters = 3
 pub const max_letters = 8
 
