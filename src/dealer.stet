@@ -34,6 +34,9 @@ fn Level.arrangements(self) -> Int { @spokes.pow(@rings - 1) }
 pub fn deal(dictionary: Frozen<Dictionary>, level: Level, edit rng: Rng) -> Puzzle? {
   claim if result is some(dealt) { not dealt.wins_at(dealt.position) }
 
+  // The puzzle is judged by all the words, and not just by those that were planned.
+  claim if result is some(dealt) { identical(dealt.dictionary, dictionary) }
+
   candidates = dictionary.of_length(level.rings)
   if candidates.size < level.spokes { return none }
 

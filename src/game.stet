@@ -22,6 +22,8 @@ pub data Round {
 }
 
 pub type Game {
+  // The words that the game was started with.
+  pub readonly dictionary: Frozen<Dictionary>,
   // The latest deal at each level, from easiest to hardest.
   deals: List<Puzzle>,
   rng: Rng,
@@ -32,6 +34,11 @@ pub type Game {
   claim every dealt in @deals { not dealt.wins_at(dealt.position) }
   claim @round.selected < @round.puzzle.ring_count()
 
+  // Every puzzle is judged by those words, and they never change.
+  claim every dealt in @deals { identical(dealt.dictionary, @dictionary) }
+  claim identical(@round.puzzle.dictionary, @dictionary)
+  claim every method { identical(@dictionary, old @dictionary) }
+
 fn start_round(take puzzle: Puzzle) -> Round {
   Round { par: solver.nearest_win(puzzle).turns, puzzle }
 }
@@ -39,6 +46,7 @@ fn start_round(take puzzle: Puzzle) -> Round {
 // Returns none if no puzzle could be made from these words.
 pub fn Game.new(take dictionary: Dictionary, seed: Int) -> Game? {
   claim if result is some(started) { not started.is_won() }
+  claim if result is some(started) { identical(started.dictionary.words, dictionary.words) }
 
   words = Frozen.of(dictionary)
   var rng = random.new(seed), deals = List<Puzzle>()
@@ -47,7 +55,7 @@ pub fn Game.new(take dictionary: Dictionary, seed: Int) -> Game? {
   }
 
   round = start_round(try deals.first())
-  Game { deals, rng, level: 0, round }
+  Game { dictionary: words, deals, rng, level: 0, round }
 }
 
 pub fn Game.level_count(self) -> Size { @deals.size }
@@ -55,6 +63,9 @@ pub fn Game.is_last_level(self) -> Bool { @level == @level_count() - 1 }
 
 pub fn Game.is_won(self) -> Bool {
   claim result == @round.puzzle.wins_at(@round.puzzle.position)
+  claim result == every spoke in 0..@round.puzzle.words.size {
+    @dictionary.words.has(@round.puzzle.spells(@round.puzzle.position, spoke))
+  }
 
   @round.puzzle.is_solved()
 }
@@ -66,7 +77,7 @@ pub fn Game.deal(edit self, level: Int) {
   // With an odd word file the dealer can be unlucky, and then the level's last deal is used again.
   last = @deals[level]
   shape = Level { rings: last.ring_count(), spokes: last.spoke_count() }
-  if dealer.deal(last.dictionary, shape, edit @rng) is some(puzzle) { @deals[level] = puzzle }
+  if dealer.deal(@dictionary, shape, edit @rng) is some(puzzle) { @deals[level] = puzzle }
   @level = level
   @round = start_round(@deals[level])
 }

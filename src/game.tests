@@ -65,3 +65,22 @@ test "hints finish the puzzle from wherever the player has left it" (seed: Int, 
   for _ in 0..12 { game.take_hint() }
   expect game.is_won()
 }
+
+// Any four of these can be dealt. Turning the inner ring can spell the others, in several ways.
+const rhyming_words = "BAT CAT HAT MAT BOG COG HOG MOG"
+
+test "words that weren't planned light up and win, in the first deal and in later ones" {
+  words = Dictionary.parse(rhyming_words)
+  var game = Game.new(words, 1) else panic("nothing was dealt")
+  var unplanned_wins = 0
+  for _ in 0..20 {
+    expect game.round.puzzle.dictionary.words == words.words
+    while not game.is_won() { game.take_hint() }
+    puzzle = game.round.puzzle
+    expect puzzle.lit_count() == 4
+    if any spoke in 0..4 { not puzzle.words.has(puzzle.reading(spoke)) } { unplanned_wins += 1 }
+    game.deal(0)
+  }
+
+  expect unplanned_wins > 0
+}
