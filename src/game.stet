@@ -3,7 +3,7 @@
 import random { Rng }
 import ./dealer { Level }
 import ./dictionary { Dictionary }
-import ./puzzle { Direction, Puzzle, Turn }
+import ./puzzle { Direction, Puzzle, Turn, is_after_turn }
 import ./solver
 
 // A turn that a hint made, and how far from a win it left the rings.
@@ -82,24 +82,48 @@ pub fn Game.deal(edit self, level: Int) {
   @round = start_round(@deals[level])
 }
 
+spec fn only_selection_differs(before: Game, after: Game) -> Bool {
+  identical(after, Game {
+    ..before,
+    round: Round { ..before.round, selected: after.round.selected },
+  })
+}
+
 pub fn Game.select_outer(edit self) {
+  claim @round.selected == min(old @round.selected + 1, @round.puzzle.position.size - 1)
+  claim only_selection_differs(old self, self)
+
   if @round.selected + 1 < @round.puzzle.ring_count() { @round.selected += 1 }
 }
 
 pub fn Game.select_inner(edit self) {
+  claim @round.selected == max(old @round.selected - 1, 0)
+  claim only_selection_differs(old self, self)
+
   if @round.selected > 0 { @round.selected -= 1 }
+}
+
+// This turn was made and counted, and its ring is selected. The letters and the level are the same.
+spec fn is_one_turn_later(before: Game, after: Game, turn: Turn) -> Bool {
+  turn.ring < before.round.puzzle.position.size
+    and is_after_turn(before.round.puzzle, after.round.puzzle, turn)
+    and after.round.selected == turn.ring
+    and after.round.turns == before.round.turns + 1
+    and after.round.par == before.round.par
+    and after.level == before.level
 }
 
 // Turns the selected ring. The rings lock at a win, so that a held key can't run past it, and
 // then this returns none.
 pub fn Game.turn(edit self, direction: Direction) -> ignorable Turn? {
   claim if (old self).is_won() {
-    identical(self, old self)
+    result is none and identical(self, old self)
   } else {
-    identical(@round.puzzle, (old @round.puzzle).turned(Turn {
-      ring: old @round.selected,
-      direction,
-    }))
+    result is some(made)
+      and made == Turn { ring: old @round.selected, direction }
+      and is_one_turn_later(old self, self, made)
+      and @round.hints == old @round.hints
+      and @round.last_hint is none
   }
 
   if @is_won() { return none }
@@ -118,9 +142,13 @@ pub fn Game.take_hint(edit self) -> ignorable Turn? {
     solver.is_from_winning(@round.puzzle, solver.nearest_win(old @round.puzzle).turns - 1)
   }
 
-  // It can't cheat by changing the letters or the dictionary.
-  claim @round.puzzle.words == old @round.puzzle.words
-  claim identical(@round.puzzle.dictionary, old @round.puzzle.dictionary)
+  // It can't cheat: it makes one turn, as the player could have, and reports that turn.
+  claim (result is none) == (old self).is_won()
+  claim if result is some(made) {
+    is_one_turn_later(old self, self, made)
+      and @round.hints == old @round.hints + 1
+      and @round.last_hint?.turn == made
+  }
 
   turn = try solver.hint(@round.puzzle)
   @round.puzzle.turn(turn)

@@ -90,6 +90,7 @@ pub fn Puzzle.reading_at(self, offsets: [Int], spoke: Int) -> Word {
 
 pub fn Puzzle.reading(self, spoke: Int) -> Word {
   require 0 <= spoke < @spoke_count()
+  claim result == @spells(@position, spoke)
 
   @reading_at(@position, spoke)
 }
@@ -116,6 +117,17 @@ pub fn Puzzle.is_solved(self) -> Bool {
   every spoke in 0..@spoke_count() { @is_lit(spoke) }
 }
 
+// That ring has moved by one notch, and nothing else has changed.
+pub spec fn is_after_turn(before: Puzzle, after: Puzzle, turn: Turn) -> Bool {
+  turn.ring < before.position.size
+    and identical(after.dictionary, before.dictionary)
+    and after.words == before.words
+    and after.position == before.position.with_item_at(
+      turn.ring,
+      (before.position[turn.ring] + turn.direction.step).floor_mod(before.words.size),
+    )
+}
+
 pub fn Puzzle.turn(edit self, turn: Turn) {
   require turn.ring < @ring_count()
 
@@ -135,4 +147,21 @@ pub fn Puzzle.turned(self, turn: Turn) -> Puzzle {
   var after = copy self
   after.turn(turn)
   after
+}
+
+// A turn as the player sees it: each letter of one ring goes to the next spoke that way around, and
+// all the other letters stay put. This doesn't use `step`, so it would catch a mistake there.
+pub proof fn turn_moves_letters(before: Puzzle, turn: Turn, ring: Int, spoke: Int) {
+  require turn.ring < before.position.size
+  require 0 <= ring < before.position.size, 0 <= spoke < before.words.size
+
+  spec after = before.turned(turn)
+  spec next = if spoke + 1 == before.words.size { 0 } else { spoke + 1 }
+  claim if ring != turn.ring {
+    after.reading(spoke)[ring] == before.reading(spoke)[ring]
+  } else if turn.direction is :clockwise {
+    after.reading(next)[ring] == before.reading(spoke)[ring]
+  } else {
+    after.reading(spoke)[ring] == before.reading(next)[ring]
+  }
 }

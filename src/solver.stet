@@ -2,7 +2,7 @@
 part solver_proofs
 
 import ./dictionary { Word }
-import ./puzzle { Direction, Position, Puzzle, Turn, max_spokes, planned_words_win }
+import ./puzzle { Direction, Position, Puzzle, Turn, is_after_turn, max_spokes, planned_words_win }
 
 // A winning position, and how many turns it takes to get there.
 pub data Win { position: Position, turns: Int }

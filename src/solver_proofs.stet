@@ -79,16 +79,6 @@ proof fn no_distance_means_there(puzzle: Puzzle, goal: [Int]) {
   claim distance(puzzle, goal) >= 0 and (distance(puzzle, goal) == 0) == (goal == puzzle.position)
 }
 
-spec fn is_after_turn(before: Puzzle, after: Puzzle, turn: Turn) -> Bool {
-  turn.ring < before.position.size
-    and identical(after.dictionary, before.dictionary)
-    and after.words == before.words
-    and after.position == before.position.with_item_at(
-      turn.ring,
-      (before.position[turn.ring] + turn.direction.step).floor_mod(before.words.size),
-    )
-}
-
 // What a turn gains on the way to `goal`, as far as its own ring goes.
 spec fn gain(before: Puzzle, after: Puzzle, ring: Int, goal: [Int]) -> Int {
   shorter_way(before.position[ring], goal[ring], before.words.size)
