@@ -19,6 +19,8 @@ pub spec fn shorter_way(from: Int, to: Int, spokes: Int) -> Int {
 }
 
 pub fn nearest_win(puzzle: Puzzle) -> Win {
+  claim terminates
+  claim never panics except ["deep recursion"]
   claim puzzle.wins_at(result.position) and result.turns == distance(puzzle, result.position)
   claim every goal: [Int] {
     if puzzle.wins_at(goal) { result.turns <= distance(puzzle, goal) }
@@ -74,6 +76,7 @@ fn search(puzzle: Puzzle, beginnings: Set<Word>, offsets: [Int], edit best: Win)
   proved require is_real(puzzle, best)
   claim is_real(puzzle, best) and best.turns <= old best.turns
   claim none_nearer(puzzle, offsets, best.turns)
+  decreases puzzle.position.size - offsets.size
 
   turns = turns_to(puzzle, offsets)
   proof more_rings_take_longer(puzzle, offsets)
