@@ -39,6 +39,14 @@ pub type Game {
   claim identical(@round.puzzle.dictionary, @dictionary)
   claim every method { identical(@dictionary, old @dictionary) }
 
+  // Par can be reached from the deal, and no way of playing beats it.
+  claim if @round.turns == 0 { solver.is_from_winning(@round.puzzle, @round.par) }
+  claim solver.needs_at_least(@round.puzzle, @round.par - @round.turns)
+  claim 0 <= @round.hints <= @round.turns
+
+  // What a hint says about the nearest win is true for as long as it's shown.
+  claim if @round.last_hint is some(hint) { solver.is_from_winning(@round.puzzle, hint.turns_left) }
+
 fn start_round(take puzzle: Puzzle) -> Round {
   Round { par: solver.nearest_win(puzzle).turns, puzzle }
 }
@@ -67,12 +75,16 @@ pub fn Game.is_won(self) -> Bool {
     @dictionary.words.has(@round.puzzle.spells(@round.puzzle.position, spoke))
   }
 
+  claim if result { @round.turns >= @round.par }
+
+  proof solver.a_win_needs_no_turns(@round.puzzle, @round.par - @round.turns)
   @round.puzzle.is_solved()
 }
 
 pub fn Game.deal(edit self, level: Int) {
   require 0 <= level < @level_count()
   claim @level == level and not @is_won()
+  claim @round.turns == 0 and @round.last_hint is none
 
   // With an odd word file the dealer can be unlucky, and then the level's last deal is used again.
   last = @deals[level]
@@ -128,6 +140,12 @@ pub fn Game.turn(edit self, direction: Direction) -> ignorable Turn? {
 
   if @is_won() { return none }
   turn = Turn { ring: @round.selected, direction }
+  proof solver.a_turn_gains_at_most_one(
+    @round.puzzle,
+    @round.puzzle.turned(turn),
+    turn,
+    @round.par - @round.turns,
+  )
   @round.puzzle.turn(turn)
   @round.turns += 1
   @round.last_hint = none
@@ -151,6 +169,12 @@ pub fn Game.take_hint(edit self) -> ignorable Turn? {
   }
 
   turn = try solver.hint(@round.puzzle)
+  proof solver.a_turn_gains_at_most_one(
+    @round.puzzle,
+    @round.puzzle.turned(turn),
+    turn,
+    @round.par - @round.turns,
+  )
   @round.puzzle.turn(turn)
   @round.selected = turn.ring
   @round.turns += 1

@@ -36,9 +36,13 @@ pub fn nearest_win(puzzle: Puzzle) -> Win {
 // Some win is this many turns away, and none is nearer.
 pub spec fn is_from_winning(puzzle: Puzzle, turns: Int) -> Bool {
   (any goal: [Int] { puzzle.wins_at(goal) and distance(puzzle, goal) == turns })
-    and every goal: [Int] {
-      if puzzle.wins_at(goal) { turns <= distance(puzzle, goal) }
-    }
+    and needs_at_least(puzzle, turns)
+}
+
+pub spec fn needs_at_least(puzzle: Puzzle, turns: Int) -> Bool {
+  every goal: [Int] {
+    if puzzle.wins_at(goal) { turns <= distance(puzzle, goal) }
+  }
 }
 
 // Returns none if the puzzle is already solved.

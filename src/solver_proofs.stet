@@ -120,3 +120,30 @@ proof fn one_turn_nearer(before: Puzzle, after: Puzzle, turn: Turn, nearest: [In
     effect_of_turn(before, after, turn, goal)
   }
 }
+
+// This and the next show that `distance` counts real turns. A hint gains one, no turn gains more,
+// and the count runs out exactly at a win.
+pub proof fn a_turn_gains_at_most_one(before: Puzzle, after: Puzzle, turn: Turn, turns: Int) {
+  require is_after_turn(before, after, turn), needs_at_least(before, turns)
+  claim needs_at_least(after, turns - 1)
+
+  prove every goal: [Int] {
+    if after.wins_at(goal) { turns - 1 <= distance(after, goal) }
+  } by {
+    effect_of_turn(before, after, turn, goal)
+  }
+}
+
+pub proof fn a_win_needs_no_turns(puzzle: Puzzle, turns: Int) {
+  claim is_from_winning(puzzle, 0) == puzzle.wins_at(puzzle.position)
+  claim if puzzle.wins_at(puzzle.position) and needs_at_least(puzzle, turns) { turns <= 0 }
+
+  no_distance_means_there(puzzle, puzzle.position)
+  prove every goal: [Int] {
+    if puzzle.wins_at(goal) {
+      distance(puzzle, goal) >= 0 and (distance(puzzle, goal) == 0) == (goal == puzzle.position)
+    }
+  } by {
+    no_distance_means_there(puzzle, goal)
+  }
+}
