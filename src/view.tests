@@ -1,5 +1,6 @@
 // A Session runs the view with no terminal.
 import ./dictionary { Dictionary, spell }
+import ./screen { read_list, read_wheel }
 import ./solver
 
 const up = "\x1b[A"
@@ -10,23 +11,25 @@ const left = "\x1b[D"
 // A game, and the screen that it's on.
 type Player { app: App, session: ui.Session }
 
-fn Player.new() -> Player {
-  current = Game.new(Dictionary.built_in(), seed: 7) else panic("nothing was dealt")
+fn Player.new(take words: Dictionary = Dictionary.built_in()) -> Player {
+  current = Game.new(words, seed: 7) else panic("nothing was dealt")
   Player { app: App.new(current), session: ui.Session.new((80, 24)) }
 }
 
 // Returns the text on the screen after these keys are typed.
 fn Player.press(edit self, keys: Str) -> ignorable Text {
   @session.send_keys(keys)
-  @session
-    .render((edit provider) => with ui.View = edit provider { show(edit @app, :bands) })
-    .text()
+  @frame().text()
+}
+
+fn Player.frame(edit self) -> tui.Frame {
+  @session.render((edit provider) => with ui.View = edit provider { show(edit @app, :bands) })
 }
 
 fn Player.round(self) -> Round { @app.current.round }
 
 // Waits for a spinning ring to land, and returns the screen.
-fn Player.wait(edit self) -> Text {
+fn Player.wait(edit self) -> ignorable Text {
   for _ in 0..wheel.spin_frames {
     @session.advance(frame_time)
     @press("")
@@ -131,4 +134,34 @@ test "the longest words fit in the list, even in wide letters" {
   var player = Player { app: App.new(current), session: ui.Session.new((80, 24)) }
   screen = player.press("hhhh")
   expect screen.contains("あいうえおかきく ✓") and screen.contains("さしすせそたちつ ✓")
+}
+
+test "the wheel and the list both mark the ring that the arrows will turn" {
+  var player = Player.new()
+  ring = each(0..3)
+  player.press(up.repeat(ring))
+  before = read_wheel(player.frame(), 4)
+  expect before.all(spoke => spoke.marked == [ring]) and read_list(player.frame()) == before
+
+  player.press(right)
+  player.wait()
+  for spoke, now in read_wheel(player.frame(), 4) {
+    var expected = copy before[spoke].letters
+    expected[ring] = before[(spoke + 3) % 4].letters[ring]
+    expect now.letters == expected
+  }
+}
+
+test "a lucky word lights up before the win, on the wheel and in the list" {
+  // However these are mixed, some spoke is a word.
+  var player = Player.new(Dictionary.parse("cat bat hat dog"))
+  screen = player.press("")
+  expect screen.contains("Words 1 of 4") and screen.contains("a lucky word can be a false trail")
+
+  spokes = read_list(player.frame())
+  expect spokes.size == 4 and read_wheel(player.frame(), 4) == spokes
+  for spoke in spokes {
+    is_word = spell(spoke.letters) is "CAT" | "BAT" | "HAT" | "DOG"
+    expect spoke.lit == if is_word { [0, 1, 2] } else { [] }
+  }
 }
