@@ -1,0 +1,69 @@
+// A slow, plain version of one puzzle, written from the rules. It has only the letters that a
+// player can see, and shares no code with the game.
+import ./screen { SeenSpoke }
+
+// The letters of each spoke, clockwise from the top.
+pub type Letters = List<List<Char>>
+
+pub data Model {
+  words: Set<List<Char>>,
+  letters: Letters,
+  selected: Int = 0,
+  turns: Int = 0,
+  hints: Int = 0,
+}
+
+pub fn Model.ring_count(self) -> Size { @letters[0].size }
+pub fn Model.word_count(self) -> Int { @letters.count(spoke => @words.has(spoke)) }
+pub fn Model.is_won(self) -> Bool { @word_count() == @letters.size }
+
+pub fn Model.turn(edit self, is_clockwise: Bool) {
+  if @is_won() { return }
+  @letters = turned(@letters, @selected, is_clockwise)
+  @turns += 1
+}
+
+pub fn turned(letters: Letters, ring: Int, is_clockwise: Bool) -> Letters {
+  var after = copy letters
+  for spoke in 0..letters.size {
+    next = (spoke + 1) % letters.size
+    if is_clockwise {
+      after[next][ring] = letters[spoke][ring]
+    } else {
+      after[spoke][ring] = letters[next][ring]
+    }
+  }
+
+  after
+}
+
+// Tries every turn from every position reached so far, until one of them wins.
+pub fn Model.fewest_turns(self) -> Int {
+  var seen = Set.of([@letters]), reached: List<Letters> = [@letters], turns = 0
+  while not reached.any(letters => letters.all(spoke => @words.has(spoke))) {
+    if reached.is_empty() { panic("the puzzle can't be solved") }
+    var next = List<Letters>()
+    for letters in reached {
+      for ring in 0..@ring_count() {
+        for is_clockwise in [true, false] {
+          after = turned(letters, ring, is_clockwise)
+          if seen.add(after) { next.push(after) }
+        }
+      }
+    }
+
+    reached = next
+    turns += 1
+  }
+
+  turns
+}
+
+// What the wheel and the list should both show. No ring is marked once they've locked.
+pub fn Model.spokes(self) -> List<SeenSpoke> {
+  @letters.map(letters => SeenSpoke {
+    letters,
+    lit: if @words.has(letters) { List.filled_by(letters.size, ring => ring) } else { [] },
+    marked: if @is_won() { [] } else { [@selected] },
+  })
+}

@@ -1,0 +1,148 @@
+// Plays whole games by the keys, and compares the screen with the plain model after each one.
+import random
+import extra/term_ui as ui
+import extra/tui { Frame }
+import ./dictionary { Dictionary }
+import ./game { Game }
+import ./model { Letters, Model, turned }
+import ./screen { read_list, read_wheel }
+import ./view { App }
+
+// These share so many letters that lucky words and unplanned wins are common.
+const word_list = "BAT CAT HAT BOG COG HOG BAG COT HOT HUT CUB BOLD COLD BAND HAND CORD"
+
+// The levels that those words make, as rings and spokes.
+const shapes = [(3, 4), (3, 6), (3, 8), (4, 4), (4, 5)]
+
+table Key | bytes: Str {
+  up      | "\x1b[A"
+  down    | "\x1b[B"
+  right   | "\x1b[C"
+  left    | "\x1b[D"
+  hint    | "h"
+  new     | "n"
+  harder  | "+"
+  easier  | "-"
+  enter   | "\r"
+  other   | "x"
+}
+
+type Sitting { app: App, session: ui.Session, model: Model, level: Int = 0, par: Int = 0 }
+
+fn Sitting.new(seed: Int) -> Sitting {
+  current = Game.new(Dictionary.parse(word_list), seed) else panic("nothing was dealt")
+  var sitting = Sitting {
+    app: App.new(current),
+    session: ui.Session.new((80, 24)),
+    model: Model { words: Set.of(word_list.words().map(word => word.char_list())), letters: [] },
+  }
+
+  sitting.expect_deal(0)
+  sitting.expect_screen()
+  sitting
+}
+
+fn Sitting.frame(edit self) -> Frame {
+  @session.render((edit provider) => with ui.View = edit provider { view.show(edit @app, :bands) })
+}
+
+fn Sitting.shown_letters(edit self) -> Letters { read_list(@frame()).map(spoke => spoke.letters) }
+
+fn Sitting.press(edit self, key: Key) {
+  @session.send_keys(key.bytes)
+  last_level = shapes.size - 1
+  match key {
+    :up => @model.selected = min(@model.selected + 1, @model.ring_count() - 1)
+    :down => @model.selected = max(@model.selected - 1, 0)
+    :right => @model.turn(is_clockwise: true)
+    :left => @model.turn(is_clockwise: false)
+    :hint => if not @model.is_won() { @expect_hint() }
+    :new => @expect_deal(@level)
+    :harder => if @level < last_level { @expect_deal(@level + 1) }
+    :easier => if @level > 0 { @expect_deal(@level - 1) }
+    :enter => if @model.is_won() { @expect_deal(min(@level + 1, last_level)) }
+    :other => {}
+  }
+
+  @expect_screen()
+}
+
+// The model can't know what will be dealt, so it takes the letters from the screen.
+fn Sitting.expect_deal(edit self, level: Int) {
+  letters = @shown_letters()
+  @model = Model { words: @model.words, letters }
+  @level = level
+  @par = @model.fewest_turns()
+  expect (@model.ring_count(), @model.letters.size) == shapes[level] and @par > 0
+}
+
+// The model makes the turn that the hint names, and has to be one turn nearer for it.
+fn Sitting.expect_hint(edit self) {
+  turns_left = @model.fewest_turns() - 1
+  (text, shown) = (@frame().text(), @shown_letters())
+  away = if turns_left == 1 { "1 turn" } else { "{turns_left} turns" }
+  for ring in 0..@model.ring_count() {
+    for (way, is_clockwise) in [("clockwise", true), ("counterclockwise", false)] {
+      // A hint that wins is followed by praise, so only the letters say what it did.
+      is_this_turn = if turns_left == 0 {
+        turned(@model.letters, ring, is_clockwise) == shown
+      } else {
+        text.contains("Hint: turned ring {ring + 1} {way}. A win is {away} away.")
+      }
+
+      if not is_this_turn { continue }
+      @model.selected = ring
+      @model.turn(is_clockwise)
+      @model.hints += 1
+      expect @model.fewest_turns() == turns_left
+      return
+    }
+  }
+
+  panic("that isn't a hint that leaves {away}:\n{text}")
+}
+
+fn Sitting.expect_screen(edit self) {
+  expect read_list(@frame()) == @model.spokes()
+
+  // The wheel catches up once its ring has landed.
+  while @session.next_timeout() is some(wait) {
+    @session.advance(wait)
+    _ = @frame()
+  }
+
+  frame = @frame()
+  expect read_wheel(frame, @model.letters.size) == @model.spokes()
+
+  text = frame.text()
+  expect text.contains("★") == @model.is_won() and text.contains("Solved in") == @model.is_won()
+  for count in [
+    "Level {@level + 1} of {shapes.size}",
+    "Words {@model.word_count()} of {@model.letters.size}",
+    "Turns {@model.turns}, par {@par}",
+    "Hints {@model.hints}",
+  ] {
+    expect text.lines().any(line => line.trim_end().ends_with(count))
+  }
+}
+
+type Keys = List<Key> where it.size <= 12
+
+test "the screen follows the rules, whatever keys are pressed" (seed: Int, keys: Keys) {
+  set_time_limit(120s)
+  var sitting = Sitting.new(seed)
+  for key in keys { sitting.press(key) }
+}
+
+// Generated keys seldom get past the first levels, or as far as a win.
+test "the screen follows the rules at every level, up to a win and after it" {
+  set_time_limit(120s)
+  var sitting = Sitting.new(each(1, 2)), rng = random.new(1)
+  moves: List<Key> = [:up, :up, :down, :right, :left, :hint]
+  for _ in 0..=shapes.size {
+    for _ in 0..6 { sitting.press(moves[rng.below(moves.size)]) }
+    while not sitting.model.is_won() { sitting.press(:hint) }
+    for key in moves { sitting.press(key) }
+    sitting.press(:enter)
+  }
+}
