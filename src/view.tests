@@ -1,5 +1,6 @@
 // A Session runs the view with no terminal.
 import ./dictionary { Dictionary, spell }
+import ./puzzle { Direction }
 import ./screen { read_list, read_wheel }
 import ./solver
 
@@ -164,4 +165,94 @@ test "a lucky word lights up before the win, on the wheel and in the list" {
     is_word = spell(spoke.letters) is "CAT" | "BAT" | "HAT" | "DOG"
     expect spoke.lit == if is_word { [0, 1, 2] } else { [] }
   }
+}
+
+// The line that's above the help on the keys.
+fn Player.message(edit self) -> Text { @press("").lines()[22].trim() }
+
+test "only a win in par with no hints is perfect" {
+  var player = Player.new()
+  par = player.round().par
+  (detour, hints, praise) = each(
+    ("", 0, "Perfect! Solved in just {par} turns."),
+    (right + left, 0, "Solved in {par + 2} turns!"),
+    ("h", 1, "Solved in {par} turns, with 1 hint."),
+    (right + left + "hh", 2, "Solved in {par + 2} turns, with 2 hints."),
+  )
+
+  player.press(detour)
+  while not player.app.current.is_won() { player.play_best_turn() }
+  expect player.round().hints == hints
+  expect player.message() == "{praise} Press Enter for the next level."
+}
+
+test "a hint is named for the way that the arrow keys turn" {
+  var player = Player.new()
+  var named = Set<Text>()
+  for _ in 0..10 {
+    player.press("n")
+    before = read_list(player.frame()).map(spoke => spoke.letters)
+    player.press("h")
+    way = player.message().words().get(4) else panic("there's no hint")
+    named.add(way)
+
+    // The opposite key takes it back.
+    player.press(if way == "clockwise." { left } else { right })
+    expect read_list(player.frame()).map(spoke => spoke.letters) == before
+  }
+
+  expect named == Set.of(["clockwise.", "counterclockwise."])
+}
+
+test "a second key does just what the first does" {
+  (first, second) = each(("h", "H"), ("h", "?"), ("n", "N"), ("+", "="))
+  var one = Player.new(), other = Player.new()
+  start = one.press("")
+  screen = one.press(first)
+  expect screen != start and other.press(second) == screen
+}
+
+test "only q and Q quit" {
+  key = each("q", "Q", "x", "\r")
+  var player = Player.new()
+  player.press(key)
+  expect player.session.has_quit() == (key is "q" | "Q")
+}
+
+test "a turn slides its own ring, the way that it went" {
+  var player = Player.new()
+  (key, direction) = each((right, Direction.clockwise), (left, Direction.counterclockwise))
+  sliding = player.press(up + key)
+  expect player.app.spin?.turn == Turn { ring: 1, direction } and player.wait() != sliding
+
+  player.press("h")
+  expect player.app.spin?.turn == player.round().last_hint?.turn
+}
+
+test "a window that's too small for the wheel says so, and the list can still be played" {
+  var player = Player.new()
+  player.session.resize((40, 20))
+  screen = player.press("+".repeat(11) + up)
+  expect screen.contains("Enlarge the window") and screen.contains("to see the rings.")
+  expect read_list(player.frame()).count(spoke => spoke.marked == [1]) == 8
+  expect player.press("h".repeat(24)).count("✓") == 8
+}
+
+test "the largest wheels show beside their lists in 80 by 24" {
+  // The longest words make the tightest wheels, and the built-in list has none.
+  var player = Player.new(
+    Dictionary.parse(
+      "balloon cabinet dolphin emerald fortune giraffe harvest journey "
+        + "airplane blizzard children dinosaur elephant festival graceful hospital"
+    )
+  )
+
+  for _ in 0..6 {
+    spokes = read_list(player.frame())
+    expect spokes.size == player.round().puzzle.spoke_count()
+    expect read_wheel(player.frame(), spokes.size) == spokes
+    player.press("+")
+  }
+
+  expect player.round().puzzle.ring_count() == 8 and player.round().puzzle.spoke_count() == 8
 }
