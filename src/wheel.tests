@@ -116,3 +116,144 @@ test "a spinning ring's letters slide from the last spoke to the next, and the o
     last = cell
   }
 }
+
+// The colors of a cell's upper and lower halves.
+data Patch { cell: Cell, char: Char, top: Color, bottom: Color }
+
+fn patches(frame: Frame) -> List<Patch> {
+  var found = List<Patch>()
+  for row, runs in frame.runs() {
+    var column = 0
+    for run in runs {
+      for char in run.text.chars {
+        found.push(Patch {
+          cell: Cell { column, row },
+          char,
+          top: if char == '▀' { run.style.color } else { run.style.background },
+          bottom: if char == '▄' { run.style.color } else { run.style.background },
+        })
+
+        column += 1
+      }
+    }
+  }
+
+  found
+}
+
+// In rows, to the middle of a cell, or to a point that's a little lower.
+fn distance(hub: Cell, cell: Cell, lower: F64 = 0.0) -> F64 {
+  (F64(cell.column - hub.column) / 2.2).hypot(F64(cell.row - hub.row) + lower)
+}
+
+fn is_blue(color: Color) -> Bool { color is :numbered(26 | 33) }
+
+test "the selected ring is one unbroken band, with its own letters on it and no others" {
+  puzzle = puzzle_of_unique_letters(rings: each(3..=8), spokes: each(2, 5, 8))
+  for selected in 0..puzzle.ring_count() {
+    frame = picture(puzzle, selected)
+    hub = find(frame, '•')
+    var blue = List<F64>(), others = List<F64>()
+    for patch in patches(frame).filter(patch => patch.char is ' ' | '▀' | '▄') {
+      for (color, lower) in [(patch.top, -0.25), (patch.bottom, 0.25)] {
+        edit group = if is_blue(color) { blue } else { others }
+        group.push(distance(hub, patch.cell, lower))
+      }
+    }
+
+    inner = blue.min_by(radius => radius) else panic("nothing is blue")
+    outer = blue.max_by(radius => radius) else panic("nothing is blue")
+    expect not others.any(radius => inner < radius < outer)
+    for word in puzzle.words {
+      for ring, letter in word {
+        expect (inner <= distance(hub, find(frame, letter)) <= outer) == (ring == selected)
+      }
+    }
+  }
+}
+
+test "rings that touch have different colors" {
+  // Neither of the two spokes crosses the hub's row.
+  frame = picture(puzzle_of_unique_letters(rings: 8, spokes: 2), selected: each(0..8))
+  hub = find(frame, '•')
+  var colors = patches(frame)
+    .filter(patch => patch.cell.row == hub.row and patch.cell.column > hub.column)
+    .map(patch => patch.top)
+  colors.retain(color => color is not :usual)
+  colors.dedup()
+  expect colors.size == 8 and colors.count(color => is_blue(color)) == 1
+}
+
+test "each letter stands out on its spoke's beam, even while its ring slides" {
+  spin: Spin? = each(
+    none,
+    Spin { turn: Turn { ring: 2, direction: :clockwise }, frames_left: 2 },
+    Spin { turn: Turn { ring: 2, direction: :counterclockwise }, frames_left: 2 },
+  )
+
+  // The lit spoke is off to one side, so that a mirror image would be wrong.
+  puzzle = puzzle_of("CAT DOG HEN PIX", [1, 0, 0], others: "COG")
+  frame = picture(puzzle, selected: 1, size: (100, 41), spin: spin)
+  all = patches(frame)
+  for letter in "CATDOGHENPIX".chars {
+    (cell, style) = (find(frame, letter), style_of(frame, letter))
+    beside = all.filter(
+      patch => patch.cell.row == cell.row and (patch.cell.column - cell.column).abs() == 1
+    )
+    expect beside.size == 2
+      and beside.all(patch => patch.top == style.background and patch.bottom == style.background)
+    expect style.color is :numbered(231)
+
+    // Nothing lights up until the ring has landed.
+    expect (style.background is :numbered(28 | 34)) == (spin is none and letter is 'C' | 'O' | 'G')
+  }
+}
+
+test "a ring that's turned counterclockwise slides that way" {
+  turned = puzzle_of("CAT DOG HEN PIX", [0, 0, 3])
+  start = find(picture(puzzle_of("CAT DOG HEN PIX", [0, 0, 0]), 2), 'T')
+  spin = Spin {
+    turn: Turn { ring: 2, direction: :counterclockwise },
+    frames_left: each(1..=spin_frames),
+  }
+
+  cell = find(picture(turned, 2, spin: spin), 'T')
+  landed = find(picture(turned, 2), 'T')
+  expect landed.column < cell.column < start.column and start.row <= cell.row < landed.row
+}
+
+test "without colors, the large dots run through the selected ring's letters" {
+  puzzle = puzzle_of_unique_letters(rings: 4, spokes: 4)
+  selected = each(0..4)
+  frame = picture(puzzle, selected, look: :dots)
+  hub = find(frame, '•')
+  radius = distance(hub, find(frame, puzzle.reading(1)[selected]))
+  dots = patches(frame).filter(patch => patch.char is '●' | '·')
+  expect dots.count(dot => dot.char == '●') >= 4
+  expect dots.all(dot => (dot.char == '●') == ((distance(hub, dot.cell) - radius).abs() < 1.0))
+}
+
+test "no letter hides another in a tight window, even if they're two columns wide" {
+  rings = each(3, 8)
+  kana = List.filled_by(rings * 8, at => Char.of(u32(0x3041 + at)) else panic("it's a kana"))
+  words = kana.chunks(rings).map(word => spell(word))
+  puzzle = puzzle_of(words.join(" "), List.filled_by(rings, ring => ring))
+  var drawn = 0
+  for columns in 18..=50 {
+    for rows in 8..=23 {
+      text = picture(puzzle, 0, (columns, rows), :dots).text()
+      if text.contains("Enlarge the window") { continue }
+      expect text.contains("•") and kana.all(letter => text.contains("{letter}"))
+      drawn += 1
+    }
+  }
+
+  expect drawn > 0
+}
+
+test "the wheel fills the window's height" {
+  rows = each(21, 35, 61)
+  frame = picture(puzzle_of_unique_letters(rings: each(3, 8), spokes: 6), 0, (160, rows))
+  painted = patches(frame).filter(patch => patch.top is not :usual or patch.bottom is not :usual)
+  expect painted.first()?.cell.row == 0 and painted.last()?.cell.row == rows - 1
+}
