@@ -27,7 +27,8 @@
 - A level is left out if 500 scrambles of it were all solved. If that happens at a later deal, the
   level's last puzzle is dealt again.
 - A word file that can't be read, or that leaves no level, is refused with exit code 1.
-- Accents count, so É isn't E. A word with a byte that isn't UTF-8 is left out.
+- Accents count, so É isn't E. A word with a byte that isn't UTF-8 is left out, and so is one
+  with a letter that doesn't show, such as a Hangul filler.
 - With fewer than 256 colors, or with NO_COLOR, the rings are dotted lines.
 - A window that's too small for the wheel says so, and the game can go on in the list of spokes.
 - Nothing is saved between runs.

@@ -35,11 +35,16 @@ fn playable_word(entry: Str) -> Word? {
   // Composing first makes an accent part of its letter, so that the two share a place on a ring.
   letters = unicode.nfc(entry).char_list()
   if not (min_letters <= letters.size <= max_letters) { return none }
-  if not letters.all(char => unicode.is_letter(char) and unicode.char_width(char) > 0) {
-    return none
-  }
+  if not letters.all(char => is_visible_letter(char)) { return none }
 
   letters.map(char => unicode.upper_char(char))
+}
+
+// A few of Unicode's letters, such as the Hangul fillers, would leave a blank on a ring.
+fn is_visible_letter(char: Char) -> Bool {
+  unicode.is_letter(char)
+    and unicode.char_width(char) > 0
+    and not unicode.is_default_ignorable(char)
 }
 
 pub fn Dictionary.has(self, letters: [Char]) -> Bool { @words.has(letters) }

@@ -32,3 +32,9 @@ test "a file's byte-order mark is ignored, and bad bytes lose only their own wor
   file = concat(["\u{feff}cat\ncaf", [0xe9], "\ndog"])
   expect Dictionary.from_bytes(file).words.map(word => spell(word)) == ["CAT", "DOG"]
 }
+
+test "a word is left out if one of its letters wouldn't show on a ring" {
+  // Unicode calls these letters, but they're blank, or they join the letter before them.
+  unseen = each("\u{115f}", "\u{1160}", "\u{3164}", "\u{ffa0}", "\u{11a8}")
+  expect parsed("a{unseen}b dog") == "DOG"
+}
