@@ -1,3 +1,5 @@
+import ./dictionary { spell }
+import ./model { Model }
 import ./solver
 
 // Each level, as rings by spokes.
@@ -41,4 +43,32 @@ test "nothing is dealt if every position wins, or there are too few words" {
 test "if some spoke has to be a word, as few as possible are" (seed: Int) {
   puzzle = deal_from("cat bat hat dog", 4, seed) else panic("nothing was dealt")
   expect puzzle.lit_count() == 1
+}
+
+// How many words show, and whether one turn would win. Less is better, and the first matters more.
+fn faults(words: Set<List<Char>>, take letters: model.Letters) -> (Int, Bool) {
+  start = Model { words, letters }
+  (start.word_count(), start.fewest_turns() == 1)
+}
+
+test "three words get the best of all their scrambles, unless every one is solved" {
+  var rng = random.new(each(0..60))
+  letters = "ABC".char_list()
+  var words = Set<List<Char>>()
+  rings = rng.between(3, 4)
+  while words.size < 3 { words.add(List.filled_by(rings, _ => letters[rng.below(3)])) }
+
+  // There are two orders around the wheel, and three places for each ring.
+  var scrambles: List<model.Letters> = [words.keys(), words.keys().reversed()]
+  for ring in 0..rings {
+    scrambles = scrambles.flat_map(start => {
+      [start, model.turned(start, ring, true), model.turned(start, ring, false)]
+    })
+  }
+
+  best = scrambles.map(start => faults(words, start)).filter(found => found.0 < 3).min()
+  dictionary = Frozen.of(Dictionary.parse(words.map(word => spell(word)).join(" ")))
+  dealt = deal(dictionary, Level { rings, spokes: 3 }, edit rng)
+  expect dealt.map(puzzle => faults(words, List.filled_by(3, spoke => puzzle.reading(spoke))))
+    == best
 }

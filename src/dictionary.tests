@@ -4,6 +4,7 @@ fn parsed(text: Str) -> Text {
 
 test "words are separated by lines, spaces or commas" {
   expect parsed("cat\ndog\r\n\r\n  hen\towl, pig,cow") == "CAT DOG HEN OWL PIG COW"
+  expect parsed("cat\u{a0}dog\u{3000}hen") == "CAT DOG HEN"
   expect parsed("") == ""
 }
 

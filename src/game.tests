@@ -84,3 +84,23 @@ test "words that weren't planned light up and win, in the first deal and in late
 
   expect unplanned_wins > 0
 }
+
+test "if the dealer is unlucky, the level's last puzzle is dealt again as it began" {
+  // Every scramble is solved unless it has DOG, which 500 tries often miss among so many.
+  rhymes = List.filled_by(1500, at => "{Char.of(u32(0x4e00 + at)) else panic("it's a letter")}AT")
+  var game =
+    Game.new(Dictionary.parse("DOG " + rhymes.join(" ")), 1) else panic("nothing was dealt")
+  var repeats = 0
+  for _ in 0..15 {
+    last = game.round.puzzle
+    while not game.is_won() { game.take_hint() }
+    game.deal(0)
+    expect not game.is_won() and game.round.turns == 0
+    if game.round.puzzle.words == last.words {
+      expect game.round.puzzle.position == last.position
+      repeats += 1
+    }
+  }
+
+  expect repeats > 0
+}

@@ -51,6 +51,7 @@ test "the rings are bands of color only if the terminal has the colors" {
   run_as_written()
   has_colors = each(true, false)
   Env.vars["TERM"] = "xterm-256color"
+  if each(false, true) { Env.vars["COLORTERM"] = "truecolor" }
   if not has_colors { Env.vars["NO_COLOR"] = "1" }
   Stdin.after(1s, "q")
   expect main() == 0
@@ -84,4 +85,24 @@ test "it says so if the word file is missing" {
   run_as_written()
   Env.arguments = ["lost.txt"]
   expect main() == 1 and Log.lines.any(line => line.contains(`can't read "lost.txt"`))
+}
+
+test "each run deals its own puzzles" {
+  run_as_written()
+  var screens = Set<Text>()
+  for _ in 0..2 {
+    Stdout.out.clear()
+    Stdin.after(1s, "q")
+    expect main() == 0
+    screens.add(last_screen())
+  }
+
+  expect screens.size == 2
+}
+
+test "a second word file is refused, and not ignored" {
+  run_as_written()
+  pass_word_file("cat dog hen pig")
+  Env.arguments = ["words.txt", "words.txt"]
+  expect main() == 2 and Stdout.out.is_empty()
 }

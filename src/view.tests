@@ -116,6 +116,14 @@ test "the levels stop at both ends, and a win at the last deals another" {
 test "the arrows point along the spokes" {
   expect List.filled_by(6, spoke => arrow(spoke, 6)).join("") == "↑↗↘↓↙↖"
   expect List.filled_by(8, spoke => arrow(spoke, 8)).join("") == "↑↗→↘↓↙←↖"
+
+  // The list has them in that order, from the top.
+  var player = Player.new()
+  listed = player.press("++")
+    .lines()
+    .first_items(22)
+    .flat_map(line => line.char_list().filter(char => char is '←'..='↙'))
+  expect spell(listed) == "↑↗→↘↓↙←↖"
 }
 
 test "any keys can be played on a screen of any size" (columns: u8, rows: u8, choices: List<u8>) {
