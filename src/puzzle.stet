@@ -151,11 +151,10 @@ pub fn Puzzle.turned(self, turn: Turn) -> Puzzle {
 
 // A turn as the player sees it: each letter of one ring goes to the next spoke that way around, and
 // all the other letters stay put. This doesn't use `step`, so it would catch a mistake there.
-pub proof fn turn_moves_letters(before: Puzzle, turn: Turn, ring: Int, spoke: Int) {
-  require turn.ring < before.position.size
+pub proof fn turn_moves_letters(before: Puzzle, after: Puzzle, turn: Turn, ring: Int, spoke: Int) {
+  require is_after_turn(before, after, turn)
   require 0 <= ring < before.position.size, 0 <= spoke < before.words.size
 
-  spec after = before.turned(turn)
   spec next = if spoke + 1 == before.words.size { 0 } else { spoke + 1 }
   claim if ring != turn.ring {
     after.reading(spoke)[ring] == before.reading(spoke)[ring]
