@@ -10,14 +10,18 @@
 ## Rules that must always hold
 1. Every puzzle I'm dealt can be solved, however I've turned the rings since.
 2. No puzzle is already solved when I get it.
-3. I win exactly when every spoke is in the dictionary, even with words that weren't planned.
+3. I win exactly when every spoke is in the dictionary that I started the game with, even with words
+   that weren't planned.
 4. A hint always leaves me one turn nearer to winning, wherever the rings stand.
 5. Turning a ring moves that ring by one notch, and nothing else.
-6. What I see is the puzzle: every letter shows on its own ring and spoke, and a spoke is lit
-   exactly when it's a word.
+6. What I see is the puzzle: every letter shows on its own ring and spoke, a spoke is lit
+   exactly when it's a word, and the marked ring is the one that the arrows will turn.
+7. What I'm told is true: a hint names the turn that it made, and no win takes fewer turns than par.
 
 ## Other rules
 - The rings lock at a win, so that a held key can't run past it.
+- While a ring slides into place, the wheel lights no spoke. The list is up to date at once.
+- "Perfect!" is for a win in par with no hints.
 - A hint selects the ring that it turns, and counts as a turn. Hints don't hold back the next level.
 - The selection and the levels stop at their ends. Enter after a win at the last level deals another.
 - H, N and Q work as capitals too, ? is a hint, and = is +.

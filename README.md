@@ -32,12 +32,28 @@ or that have anything but letters, are left out.
 
 ## What's proved
 - Every puzzle has a winning position, however its rings have been turned.
-- No puzzle is solved when it's dealt. The dealer checks each scramble, and drops those that are.
-- The game is won exactly when every spoke is in the dictionary, planned words or not.
-- Until then, a hint leaves the nearest of all wins exactly one turn nearer, from any position.
-- Until then, a turn moves the selected ring by one notch, and no other ring.
+- No puzzle is solved when it's dealt. That's checked on every deal: the dealer tests each
+  scramble, and drops those that are.
+- The game is won exactly when every spoke is in the dictionary that the game was started with,
+  planned words or not. That holds for every deal, at every level.
+- Until then, a turn carries the selected ring's letters one spoke around, the way that was asked,
+  and moves no others. Picking a ring moves no letters, and can reach every ring.
+- Until then, a hint makes one such turn, which leaves the nearest of all wins exactly one turn
+  nearer, from any position. It reports the turn that it made, and how far a win really is.
+- After a win, turns and hints change nothing.
+- Each turn and hint is counted. A puzzle can be won in par, and never in fewer turns.
+- The search for the nearest win always ends, and can't panic unless the stack runs out.
+
+The proofs stop at the game's state, in src/game.stet. They don't cover how a word file becomes the
+dictionary, how a key reaches the game, or how the game reaches the screen.
 
 ## What's only tested
-- That the dealer finds a puzzle, and that with the built-in words every spoke starts as nonsense.
-- Reading a word file, choosing the levels, the keys, the counts, and all that's drawn.
-- That the program doesn't panic or hang. A script plays it to a win with a million words.
+- The keys, and all that's drawn. Tests play whole games, read the wheel and the list off the screen
+  after each key, and compare them with a plain model of the rules: the letters, the lit spokes, the
+  selected ring, the counts and the words of a hint. Other tests cover the praise, the rings' colors,
+  the sliding, terminals with few colors, and small windows.
+- That the dealer finds a puzzle of the level's size, and that with the built-in words every spoke
+  starts as nonsense.
+- Reading a word file, starting the game with its words, and choosing the levels.
+- That the rest of the program doesn't panic or hang. A script plays it to a win with a million
+  words.
