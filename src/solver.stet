@@ -98,8 +98,6 @@ fn search(puzzle: Puzzle, beginnings: Set<Word>, offsets: [Int], edit best: Win)
   }
 
   for offset in 0..puzzle.spoke_count() {
-    invariant is_real(puzzle, best) and best.turns <= old best.turns
-
     // `best` only gets nearer, so the offsets that were tried stay ruled out.
     invariant every tried in 0..offset { none_nearer(puzzle, offsets + [tried], best.turns) }
 

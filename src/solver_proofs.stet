@@ -139,11 +139,4 @@ pub proof fn a_win_needs_no_turns(puzzle: Puzzle, turns: Int) {
   claim if puzzle.wins_at(puzzle.position) and needs_at_least(puzzle, turns) { turns <= 0 }
 
   no_distance_means_there(puzzle, puzzle.position)
-  prove every goal: [Int] {
-    if puzzle.wins_at(goal) {
-      distance(puzzle, goal) >= 0 and (distance(puzzle, goal) == 0) == (goal == puzzle.position)
-    }
-  } by {
-    no_distance_means_there(puzzle, goal)
-  }
 }
