@@ -264,3 +264,11 @@ test "the largest wheels show beside their lists in 80 by 24" {
 
   expect player.round().puzzle.ring_count() == 8 and player.round().puzzle.spoke_count() == 8
 }
+
+test "a short window still lists all eight spokes" {
+  var player = Player.new()
+  player.press("++")
+  spokes = read_list(player.frame())
+  player.session.resize((80, 12))
+  expect spokes.size == 8 and read_list(player.frame()) == spokes
+}
