@@ -14,7 +14,7 @@ const footer_rows = 2
 
 fn glyphs(frame: Frame) -> List<Glyph> {
   var found = List<Glyph>()
-  for row, runs in frame.runs().first_items(frame.rows - footer_rows) {
+  for row, runs in frame.runs() {
     var column = 0
     for run in runs {
       for char in run.text.chars {
@@ -53,6 +53,7 @@ pub fn read_list(frame: Frame) -> List<SeenSpoke> {
       style => style.reverse,
     )
 
+    if spoke.letters.is_empty() { continue }  // The help on the keys has arrows too.
     expect line.any(glyph => glyph.char == '✓') == (spoke.lit.size > 0)
     spokes.push(spoke)
   }
@@ -62,7 +63,10 @@ pub fn read_list(frame: Frame) -> List<SeenSpoke> {
 
 // The wheel, clockwise from the top. It may be drawn in bands or in dots.
 pub fn read_wheel(frame: Frame, spoke_count: Size) -> List<SeenSpoke> {
-  wheel = glyphs(frame).filter(glyph => glyph.column < frame.columns - list_columns)
+  wheel = glyphs(frame).filter(glyph => {
+    glyph.column < frame.columns - list_columns and glyph.row < frame.rows - footer_rows
+  })
+
   hub = wheel.first_where(glyph => glyph.char is '•' | '★') else panic("there's no hub")
   letters =
     wheel.filter(glyph => glyph.char is 'A'..='Z').sorted_by(glyph => bearing(hub, glyph).distance)

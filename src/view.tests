@@ -272,3 +272,24 @@ test "a short window still lists all eight spokes" {
   player.session.resize((80, 12))
   expect spokes.size == 8 and read_list(player.frame()) == spokes
 }
+
+// The levels with 4, 6 and 8 spokes, and the one with the longest words.
+fn each_shape() -> Text { "+".repeat(each(0, 1, 2, 11)) }
+
+test "a window lists the whole puzzle, or else none of it and asks for more room" {
+  set_time_limit(120s)
+  var player = Player.new()
+  player.press(each_shape() + "h")
+  spokes = read_list(player.frame())
+  for columns in [12, 21, 22, 30, 39, 40, 61, 62, 71, 72, 80] {
+    for rows in 2..=24 {
+      player.session.resize((columns, rows))
+      frame = player.frame()
+      if read_list(frame) == spokes { continue }
+      expect read_list(frame).is_empty() and frame.text().contains("Enlarge the")
+
+      // It only gives up if there's really no room beside what it has to say.
+      expect columns < 22 or rows < spokes.size + if columns < 72 { 6 } else { 1 }
+    }
+  }
+}
