@@ -35,4 +35,6 @@
   with a letter that doesn't show, such as a Hangul filler.
 - With fewer than 256 colors, or with NO_COLOR, the rings are dotted lines.
 - A window that's too small for the wheel says so, and the game can go on in the list of spokes.
+  The title, the counts and the help on the keys give way to the list. If the whole list still
+  doesn't fit, the screen only asks for more room.
 - Nothing is saved between runs.

@@ -41,17 +41,30 @@ pub fn show(edit app: App, look: Look) {
   }
 }
 
+// A small window gives its room to the list of spokes and the message before anything else.
 fn draw(current: Game, look: Look, spin: Spin?) {
   round = current.round
-  ui.row(height: :fill, () => {
-    ui.canvas((edit frame) => wheel.draw(edit frame, round.puzzle, round.selected, look, spin))
-    sidebar(current)
-  })
+  ui.with_size((columns, rows) => {
+    spare_rows = rows - round.puzzle.spoke_count() - 1
+    if columns < sidebar_columns or spare_rows < 0 {
+      ui.text("Enlarge the window to play.")
+      return
+    }
 
-  style = if current.is_won() { success } else { Style {} }
-  ui.label(message(current), style: style, align: :center)
-  ui.text(key_help, style: faint, align: :center)
+    ui.row(height: :fill, () => {
+      ui.canvas((edit frame) => wheel.draw(edit frame, round.puzzle, round.selected, look, spin))
+      sidebar(current)
+    })
+
+    style = if current.is_won() { success } else { Style {} }
+    ui.label(message(current), style: style, align: :center)
+    if spare_rows >= wrapped_rows(key_help, columns) {
+      ui.text(key_help, style: faint, align: :center)
+    }
+  })
 }
+
+fn wrapped_rows(text: Str, columns: Size) -> Size { tui.wrap([Run { text }], columns).size }
 
 fn handle_keys(edit app: App) {
   if ui.is_pressed(:up) { app.current.select_outer() }
@@ -75,19 +88,26 @@ fn is_typed(keys: Str) -> Bool { keys.char_list().any(key => ui.is_pressed(:char
 
 fn sidebar(current: Game) {
   round = current.round
-  ui.column(width: :fixed(sidebar_columns), () => {
+  spokes = round.puzzle.spoke_count()
+  ui.with_size(width: :fixed(sidebar_columns), (_, rows) => {
+    // The less that a line matters, the more spare rows it needs before it's shown.
+    spare_rows = rows - spokes
     ui.spacer()
-    ui.label("Spinning Letter Rings", style: Style { bold: true })
-    ui.label("Level {current.level + 1} of {current.level_count()}")
-    ui.label("")
-    for spoke in 0..round.puzzle.spoke_count() {
-      ui.styled_text(spoke_line(round, spoke), wraps: false)
+    if spare_rows >= 5 {
+      ui.label("Spinning Letter Rings", style: Style { bold: true })
     }
 
-    ui.label("")
-    ui.label("Words {round.puzzle.lit_count()} of {round.puzzle.spoke_count()}")
-    ui.label("Turns {round.turns}, par {round.par}")
-    ui.label("Hints {round.hints}")
+    if spare_rows >= 2 {
+      ui.label("Level {current.level + 1} of {current.level_count()}")
+    }
+
+    if spare_rows >= 7 { ui.label("") }
+    for spoke in 0..spokes { ui.styled_text(spoke_line(round, spoke), wraps: false) }
+
+    if spare_rows >= 6 { ui.label("") }
+    if spare_rows >= 4 { ui.label("Words {round.puzzle.lit_count()} of {spokes}") }
+    if spare_rows >= 1 { ui.label("Turns {round.turns}, par {round.par}") }
+    if spare_rows >= 3 { ui.label("Hints {round.hints}") }
     ui.spacer()
   })
 }
