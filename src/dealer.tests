@@ -72,3 +72,12 @@ test "three words get the best of all their scrambles, unless every one is solve
   expect dealt.map(puzzle => faults(words, List.filled_by(3, spoke => puzzle.reading(spoke))))
     == best
 }
+
+test "a beginner's list of rhymes starts as all nonsense, even with eight spokes" {
+  // Most mixes of these are words. TAG JAM SAP HAD RAG CAP HAM MAD, with the last ring turned one
+  // notch, has none.
+  words = "bat cat fat hat mat pat rat sat ban can fan man pan ran tan van cap lap "
+    + "map nap rap sap tap bad dad had mad pad sad bag rag tag wag ham jam ram"
+  puzzle = deal_from(words, 8, seed: each(0..30)) else panic("nothing was dealt")
+  expect puzzle.lit_count() == 0
+}
