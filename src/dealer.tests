@@ -81,3 +81,27 @@ test "a beginner's list of rhymes starts as all nonsense, even with eight spokes
   puzzle = deal_from(words, 8, seed: each(0..30)) else panic("nothing was dealt")
   expect puzzle.lit_count() == 0
 }
+
+test "a puzzle of all nonsense is found, even where most mixes of the words are words" {
+  var rng = random.new(each(0..20))
+  level = Level { rings: each(3, 4), spokes: each(6, 8) }
+
+  // All the words have the same middle. Each planted one loses its last letter to the next spoke.
+  middle = "A".repeat(level.rings - 2)
+  firsts = rng.sample("BCDFGHJKLM".char_list(), level.spokes)
+  lasts = rng.sample("NPQRSTVWXZ".char_list(), level.spokes)
+  var words = List<Text>()
+  for from, first in firsts {
+    for to, last in lasts {
+      is_nonsense = to == (from + 1) % level.spokes
+      if to == from or (not is_nonsense and rng.below(4) > 0) {
+        words.push("{first}{middle}{last}")
+      }
+    }
+  }
+
+  dictionary = Frozen.of(Dictionary.parse(words.join(" ")))
+  puzzle = deal(dictionary, level, edit rng) else panic("nothing was dealt")
+  expect puzzle.ring_count() == level.rings and Set.of(puzzle.words).size == level.spokes
+  expect every spoke in 0..level.spokes { not words.has(spell(puzzle.reading(spoke))) }
+}
