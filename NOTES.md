@@ -3,7 +3,8 @@
 ## Open questions about the spec
 - The spec says that every spoke starts as nonsense, but some word files don't allow that: with
   just CAT, BAT, HAT and DOG, one spoke is always a word. Such a puzzle is still dealt, with as few
-  words showing as the dealer could find, and never solved.
+  words showing as the dealer could find, and never solved. The dealer's search is limited, so it
+  could also miss an all-nonsense start that's very rare.
 - "Closer to a real solution" is taken in its strictest sense: a hint lowers the fewest turns that
   any win needs, whether or not that win is the planned one.
 

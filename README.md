@@ -52,8 +52,8 @@ dictionary, how a key reaches the game, or how the game reaches the screen.
   after each key, and compare them with a plain model of the rules: the letters, the lit spokes, the
   selected ring, the counts and the words of a hint. Other tests cover the praise, the rings' colors,
   the sliding, terminals with few colors, and small windows.
-- That the dealer finds a puzzle of the level's size, and that with the built-in words every spoke
-  starts as nonsense.
+- That the dealer finds a puzzle of the level's size, and that every spoke starts as nonsense, with
+  the built-in words and with lists of rhymes.
 - Reading a word file, starting the game with its words, and choosing the levels.
 - That the rest of the program doesn't panic or hang. A script plays it to a win with a million
   words.

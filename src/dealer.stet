@@ -1,6 +1,6 @@
 // Chooses the levels that a dictionary can fill, and deals scrambled puzzles for them.
 import random { Rng }
-import ./dictionary { Dictionary, max_letters, min_letters }
+import ./dictionary { Dictionary, Word, max_letters, min_letters }
 import ./puzzle { Direction, Puzzle, Turn, max_spokes, min_spokes }
 
 pub data Level { rings: Size, spokes: Size }
@@ -11,6 +11,7 @@ const spoke_counts = [4, 6, 8]
 
 // The built-in words give a flawless puzzle within a few tries. The rest are for odd word files.
 const max_tries = 500
+const max_changes = 5000
 
 // Returns the levels from easiest to hardest. A level has fewer spokes if it's short of words.
 pub fn levels(dictionary: Dictionary) -> List<Level> {
@@ -49,6 +50,32 @@ pub fn deal(dictionary: Frozen<Dictionary>, level: Level, edit rng: Rng) -> Puzz
     if flaws(puzzle) == 0 { return puzzle }
     if best is some(kept) and flaws(kept) <= flaws(puzzle) { continue }
     best = puzzle
+  }
+
+  improved(try best, candidates, edit rng)
+}
+
+// In a list of rhymes most mixes are words, so a fresh scramble is seldom all nonsense. This works
+// toward one a word at a time. It keeps changes that are merely no worse, to get out of dead ends.
+fn improved(take start: Puzzle, candidates: [Word], edit rng: Rng) -> Puzzle {
+  proved require not start.wins_at(start.position)
+  proved require every word in candidates {
+    word.size == start.position.size and start.dictionary.words.has(word)
+  }
+
+  claim not result.wins_at(result.position) and identical(result.dictionary, start.dictionary)
+
+  var best = start
+  for _ in 0..max_changes {
+    if flaws(best) == 0 { break }
+    word = rng.choice(candidates) else panic("the puzzle was made from some of them")
+    spoke = rng.below(best.spoke_count())
+
+    // A word that's already on the rings changes places, so that none is there twice.
+    var words = best.words
+    if words.find(word) is some(other) { words.swap(spoke, other) } else { words[spoke] = word }
+    changed = Puzzle.new(best.dictionary, words, best.position)
+    if not changed.is_solved() and flaws(changed) <= flaws(best) { best = changed }
   }
 
   best
