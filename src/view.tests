@@ -293,3 +293,17 @@ test "a window lists the whole puzzle, or else none of it and asks for more room
     }
   }
 }
+
+test "a narrow window still says which key goes on after a win" {
+  var player = Player.new()
+  player.session.resize((50, 24))
+  screen = player.press("h".repeat(player.round().par))
+  expect screen.words().list().join(" ").contains("Press Enter for the next level.")
+}
+
+test "a narrow window still says why it has no wheel" {
+  var player = Player.new()
+  player.session.resize((32, 24))
+  screen = player.press("")
+  expect screen.contains("Enlarge the window") and screen.contains("to see the rings.")
+}
