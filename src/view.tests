@@ -297,8 +297,8 @@ test "a window lists the whole puzzle, or else none of it and asks for more room
 test "a narrow window still says which key goes on after a win" {
   var player = Player.new()
   player.session.resize((50, 24))
-  screen = player.press("h".repeat(player.round().par))
-  expect screen.words().list().join(" ").contains("Press Enter for the next level.")
+  player.press("h".repeat(player.round().par))
+  expect unwrapped(player.frame()).contains("Press Enter for the next level.")
 }
 
 test "a narrow window still says why it has no wheel" {
@@ -306,4 +306,39 @@ test "a narrow window still says why it has no wheel" {
   player.session.resize((32, 24))
   screen = player.press("")
   expect screen.contains("Enlarge the window") and screen.contains("to see the rings.")
+}
+
+// The words on the screen, as if no line had been wrapped.
+fn unwrapped(frame: tui.Frame) -> Text { frame.text().words().list().join(" ") }
+
+test "a window that can be played in says all that a wide one does, and explains a missing wheel" {
+  set_time_limit(120s)
+  var player = Player.new()
+  player.press(each_shape() + "h".repeat(each(0, 1, 24)))
+  player.wait()
+  message = player.message()
+  for columns in [22, 23, 26, 32, 39, 40, 50, 61, 62, 71, 72] {
+    for rows in [9, 12, 14, 24] {
+      player.session.resize((columns, rows))
+      frame = player.frame()
+      if read_list(frame).is_empty() { continue }
+      text = unwrapped(frame)
+      expect text.contains(message) and not text.contains("…")
+
+      has_wheel = text.contains("•") or text.contains("★")
+      expect has_wheel != (text.contains("Enlarge the window") and text.contains("see the rings."))
+    }
+  }
+}
+
+test "the list stays where it is when the message changes" {
+  var player = Player.new()
+  player.session.resize((each(22, 30, 40, 50, 65, 80), each(14, 23, 24)))
+  var places = Set<Int?>()
+  for _ in 0..=player.round().par {
+    places.add(player.press("").lines().find_where(line => line.contains("↑ ")))
+    player.press("h")
+  }
+
+  expect places.size == 1 and not places.has(none)
 }
