@@ -9,6 +9,7 @@ import ./wheel { Look, Spin }
 const frame_time = 25ms
 const sidebar_columns = 22
 const arrows: List<Text> = ["↑", "↗", "→", "↘", "↓", "↙", "←", "↖"]
+const goal = "Turn the rings until every spoke spells a word, from the center outward."
 const key_help = "↑↓ ring   ←→ turn   h hint   n new puzzle   +/- level   q quit"
 
 const faint = Style { dim: true }
@@ -45,19 +46,35 @@ pub fn show(edit app: App, look: Look) {
 fn draw(current: Game, look: Look, spin: Spin?) {
   round = current.round
   ui.with_size((columns, rows) => {
-    spare_rows = rows - round.puzzle.spoke_count() - 1
+    // The goal is the longest message. Keeping room for it stops the wheel from jumping.
+    message_rows = max(wrapped_rows(goal, columns), wrapped_rows(message(current), columns))
+    is_narrow = columns < sidebar_columns + wheel.notice_columns
+    notice_rows = if is_narrow { wheel.notice.size } else { 0 }
+    spare_rows = rows - notice_rows - round.puzzle.spoke_count() - message_rows
     if columns < sidebar_columns or spare_rows < 0 {
       ui.text("Enlarge the window to play.")
       return
     }
 
+    if is_narrow {
+      for line in wheel.notice { ui.label(line) }
+    }
+
     ui.row(height: :fill, () => {
-      ui.canvas((edit frame) => wheel.draw(edit frame, round.puzzle, round.selected, look, spin))
+      if is_narrow {
+        ui.spacer()
+      } else {
+        ui.canvas((edit frame) => wheel.draw(edit frame, round.puzzle, round.selected, look, spin))
+      }
+
       sidebar(current)
     })
 
     style = if current.is_won() { success } else { Style {} }
-    ui.label(message(current), style: style, align: :center)
+    ui.column(height: :fixed(message_rows), () => {
+      ui.text(message(current), style: style, align: :center)
+    })
+
     if spare_rows >= wrapped_rows(key_help, columns) {
       ui.text(key_help, style: faint, align: :center)
     }
@@ -150,7 +167,7 @@ fn message(current: Game) -> Text {
     return "Some spokes are lit, but a lucky word can be a false trail."
   }
 
-  "Turn the rings until every spoke spells a word, from the center outward."
+  goal
 }
 
 fn praise(round: Round) -> Text {

@@ -22,13 +22,17 @@ pub data Spin { turn: Turn, frames_left: Int = spin_frames }
 
 pub const spin_frames = 5
 
+// What takes the place of a wheel that doesn't fit. Every wheel is wider than this.
+pub const notice: List<Text> = ["Enlarge the window", "to see the rings."]
+pub const notice_columns = notice[0].size
+
 // All that a picture of the wheel depends on.
 type Scene { layout: Layout, look: Look, spin: Spin?, paints: List<Paint>, lit: List<Bool> }
 
 pub fn draw(edit frame: Frame, puzzle: Puzzle, selected: Size, look: Look, spin: Spin?) {
   layout = Layout.fit(frame.columns, frame.rows, puzzle.ring_count(), puzzle.spoke_count()) else {
-    frame.put(0, frame.rows / 2, "Enlarge the window", Style {})
-    frame.put(0, frame.rows / 2 + 1, "to see the rings.", Style {})
+    top = max((frame.rows - notice.size) / 2, 0)
+    for row, line in notice { frame.put(0, top + row, line, Style {}) }
     return
   }
 
