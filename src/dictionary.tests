@@ -39,3 +39,9 @@ test "a word is left out if one of its letters wouldn't show on a ring" {
   unseen = each("\u{115f}", "\u{1160}", "\u{3164}", "\u{ffa0}", "\u{11a8}")
   expect parsed("a{unseen}b dog") == "DOG"
 }
+
+test "two files that were joined keep the words beside the second one's byte-order mark" {
+  joined = each("\u{feff}cat\ndog\n\u{feff}hen\npig\n", "\u{feff}cat\ndog\u{feff}hen\npig")
+  expect Dictionary.from_bytes(joined.bytes).words.map(word => spell(word)).join(" ")
+    == "CAT DOG HEN PIG"
+}
