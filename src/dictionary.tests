@@ -45,3 +45,15 @@ test "two files that were joined keep the words beside the second one's byte-ord
   expect Dictionary.from_bytes(joined.bytes).words.map(word => spell(word)).join(" ")
     == "CAT DOG HEN PIG"
 }
+
+// A word file, as various programs would save it.
+fn each_saved(words: [Str]) -> List<u8> {
+  mark = each("", "\u{feff}")
+  separator = each("\n", "\r\n", ", ")
+  concat([mark, words.join(separator), separator])
+}
+
+test "a file that's joined from two has the words of both, however they were saved" {
+  joined = concat([each_saved(["cat", "été"]), each_saved(["hen", "cat", "кот"])])
+  expect Dictionary.from_bytes(joined).words.map(word => spell(word)).join(" ") == "CAT ÉTÉ HEN КОТ"
+}
