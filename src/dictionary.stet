@@ -15,20 +15,23 @@ const everyday_words: [u8] = embed "words.txt"
 pub fn Dictionary.built_in() -> Dictionary { Dictionary.from_bytes(everyday_words) }
 
 // Reads a word file. A byte that isn't UTF-8 spoils only the word that it's in.
-pub fn Dictionary.from_bytes(file: [u8]) -> Dictionary {
-  byte_order_mark = "\u{feff}"
-  Dictionary.parse(file.utf8_lossy().trim_prefix(byte_order_mark))
-}
+pub fn Dictionary.from_bytes(file: [u8]) -> Dictionary { Dictionary.parse(file.utf8_lossy()) }
 
 // Reads words that are separated by white space or commas, and leaves out those that can't go on
 // the rings.
 pub fn Dictionary.parse(text: Str) -> Dictionary {
   var words = Set<Word>()
-  for entry in unicode.split_where(text, char => char.is_space() or char == ',') {
+  for entry in unicode.split_where(text, char => is_separator(char)) {
     if playable_word(entry) is some(word) { words.put(word) }
   }
 
   Dictionary { words }
+}
+
+// A byte-order mark begins a file, so where files were joined it comes between two words.
+fn is_separator(char: Char) -> Bool {
+  byte_order_mark = '\u{feff}'
+  char.is_space() or char == ',' or char == byte_order_mark
 }
 
 fn playable_word(entry: Str) -> Word? {
