@@ -57,3 +57,5 @@ test "a file that's joined from two has the words of both, however they were sav
   joined = concat([each_saved(["cat", "été"]), each_saved(["hen", "cat", "кот"])])
   expect Dictionary.from_bytes(joined).words.map(word => spell(word)).join(" ") == "CAT ÉTÉ HEN КОТ"
 }
+
+test "a sharp s is one letter, in either case" { expect parsed("straße STRAẞE") == "STRAßE" }
