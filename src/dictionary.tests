@@ -59,3 +59,15 @@ test "a file that's joined from two has the words of both, however they were sav
 }
 
 test "a sharp s is one letter, in either case" { expect parsed("straße STRAẞE") == "STRAßE" }
+
+test "no letter of any alphabet makes a different word by its case" {
+  for code in 0..0x20000 {
+    letter = Char.of(u32(code)) else continue
+    if not unicode.is_letter(letter) { continue }
+    for other in [unicode.lower_char(letter), unicode.upper_char(letter)] {
+      // This leaves out Turkish İ and ı, whose other case depends on the language.
+      if other == letter or not unicode.equals_no_case("{letter}", "{other}") { continue }
+      expect parsed("{letter}ab") == parsed("{other}ab")
+    }
+  }
+}
