@@ -40,7 +40,8 @@ fn playable_word(entry: Str) -> Word? {
   if not (min_letters <= letters.size <= max_letters) { return none }
   if not letters.all(char => is_visible_letter(char)) { return none }
 
-  letters.map(char => unicode.upper_char(char))
+  // Folding first joins the few pairs that capitals alone would keep apart, such as ß and ẞ.
+  letters.map(char => unicode.upper_char(unicode.fold_char(char)))
 }
 
 // A few of Unicode's letters, such as the Hangul fillers, would leave a blank on a ring.
