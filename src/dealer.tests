@@ -1,4 +1,5 @@
 import ./dictionary { spell }
+import ./helpers { puzzle_of }
 import ./model { Model }
 import ./solver
 
@@ -43,6 +44,14 @@ test "nothing is dealt if every position wins, or there are too few words" {
 test "if some spoke has to be a word, as few as possible are" (seed: Int) {
   puzzle = deal_from("cat bat hat dog", 4, seed) else panic("nothing was dealt")
   expect puzzle.lit_count() == 1
+}
+
+test "a word that shows from the start is a worse flaw than being one turn from a win" {
+  near = puzzle_of("CAT DOG HEN PIX", [1, 0, 0])
+  lit = puzzle_of("CAT DOG HEN PIX", [2, 0, 0], others: "HAT")
+  expect near.lit_count() == 0 and solver.nearest_win(near).turns == 1
+  expect lit.lit_count() == 1 and solver.nearest_win(lit).turns == 2
+  expect 0 < flaws(near) < flaws(lit)
 }
 
 // How many words show, and whether one turn would win. Less is better, and the first matters more.

@@ -105,11 +105,12 @@ test "without colors, a lit spoke and the selected ring still stand out" {
 
 test "a spinning ring's letters slide from the last spoke to the next, and the others stay put" {
   turned = puzzle_of("CAT DOG HEN PIX", [0, 0, 1])
-  landed = picture(turned, 2)
-  var last = find(picture(puzzle_of("CAT DOG HEN PIX", [0, 0, 0]), 2), 'T')
+  look = each(Look.all)
+  landed = picture(turned, 2, look: look)
+  var last = find(picture(puzzle_of("CAT DOG HEN PIX", [0, 0, 0]), 2, look: look), 'T')
   for frames_left in reverse 1..=spin_frames {
     spin = Spin { turn: Turn { ring: 2, direction: :clockwise }, frames_left }
-    frame = picture(turned, 2, spin: spin)
+    frame = picture(turned, 2, look: look, spin: spin)
     cell = find(frame, 'T')
     expect last.column < cell.column < find(landed, 'T').column and last.row <= cell.row
     expect find(frame, 'A') == find(landed, 'A')
