@@ -53,7 +53,7 @@ fn start_round(take puzzle: Puzzle) -> Round {
 
 // Returns none if no puzzle could be made from these words.
 pub fn Game.new(take dictionary: Dictionary, seed: Int) -> Game? {
-  claim if result is some(started) { not started.is_won() }
+  claim if result is some(started) { not started.is_won() and started.round.turns == 0 }
   claim if result is some(started) { identical(started.dictionary.words, dictionary.words) }
 
   words = Frozen.of(dictionary)
