@@ -50,8 +50,9 @@ dictionary, how a key reaches the game, or how the game reaches the screen.
 ## What's only tested
 - The keys, and all that's drawn. Tests play whole games, read the wheel and the list off the screen
   after each key, and compare them with a plain model of the rules: the letters, the lit spokes, the
-  selected ring, the counts and the words of a hint. Other tests cover the praise, the rings' colors,
-  the sliding, terminals with few colors, and small windows.
+  selected ring, the counts and the words of a hint. Other tests cover the praise, the rings'
+  colors, the sliding and terminals with few colors, and that a small window shows every spoke and
+  the whole message, or else asks for more room.
 - That the dealer finds a puzzle of the level's size, and that every spoke starts as nonsense, with
   the built-in words and with lists of rhymes.
 - Reading a word file, starting the game with its words, and choosing the levels.
