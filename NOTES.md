@@ -1,32 +1,19 @@
 # Notes
 
 ## Open questions about the spec
-- The spec says that every spoke starts as nonsense, but some word files don't allow that: with
-  just CAT, BAT, HAT and DOG, one spoke is always a word. Such a puzzle is still dealt, with as few
-  words showing as the dealer could find, and never solved. The dealer's search is limited, so it
-  could also miss an all-nonsense start that's very rare.
-- "Closer to a real solution" is taken in its strictest sense: a hint lowers the fewest turns that
-  any win needs, whether or not that win is the planned one.
 - Should rude words be kept off the spokes? The built-in list has none, so they count as nonsense,
   and at least 1 in 50 first-level puzzles starts with one showing. A list to avoid would stop that
   at the deal, though not after a turn.
 - Should the game say how many of a file's entries it left out? It says nothing, so a Latin-1 file
   quietly loses its accented words, and a UTF-16 file is refused as if it had no words.
-- Which languages should word files support? A ring holds one character, so most Hindi words and
-  many Thai ones are left out for their vowel signs. Turkish i and ı both become I, so kir and kır
-  are one word, while iki and İki are two. Mending that needs the file's language.
-- Should the wheel stay lit while a ring slides? It's dark for about 0.1 s after each turn, and for
-  as long as a key is held, so that a word isn't lit before its letters are in place.
-- Should a level be kept if nearly all its scrambles are solved? With DOG among 1,500 words that end
-  in AT, one level comes and goes between runs. With every three letters but AAA, the file is
-  refused. No real list is known to do this, and building an unsolved scramble would mend it.
 
 ## Rules that must always hold
 1. Every puzzle I'm dealt can be solved, however I've turned the rings since.
 2. No puzzle is already solved when I get it.
 3. I win exactly when every spoke is in the dictionary that I started the game with, even with words
    that weren't planned.
-4. A hint always leaves me one turn nearer to winning, wherever the rings stand.
+4. A hint always leaves me one turn nearer to winning, wherever the rings stand. It heads for the
+   nearest of all wins, planned or not.
 5. Turning a ring moves that ring by one notch, and nothing else.
 6. What I see is the puzzle: every letter shows on its own ring and spoke, a spoke is lit
    exactly when it's a word, and the marked ring is the one that the arrows will turn.
@@ -40,12 +27,15 @@
 - The selection and the levels stop at their ends. Enter after a win at the last level deals
   another.
 - H, N and Q work as capitals too, ? is a hint, and = is +.
+- Where no all-nonsense start is found, as with just CAT, BAT, HAT and DOG, the puzzle is dealt
+  unsolved with as few lit spokes as were found.
 - The dealer avoids puzzles that one turn would win, where the words allow it.
 - Each length of word has levels of 4, 6 and 8 spokes, or as few as 2 if it's short of words.
   They're ordered by the number of ways to set the rings.
-- A level is left out if 500 scrambles of it were all solved. If that happens at a later deal, the
-  level's last puzzle is dealt again.
+- A level may be left out when nearly all its scrambles are solved: it is if 500 in a row were. If
+  that happens at a later deal, the level's last puzzle is dealt again.
 - A word file that can't be read, or that leaves no level, is refused with exit code 1.
+- A ring holds one character, and case ignores the language.
 - Accents count, so É isn't E. A word with a byte that isn't UTF-8 is left out, and so is one
   with a letter that doesn't show, such as a Hangul filler, or with a mark that doesn't merge into
   its letter.

@@ -30,6 +30,12 @@ The file is UTF-8, with words separated by lines, spaces or commas, in any case.
 built-in list, and the levels follow from the words that it has. Entries that aren't 3 to 8 letters,
 or that have anything but letters, are left out.
 
+A ring holds one character, and case ignores the language:
+- Most Hindi words and many Thai ones are left out, since their vowel signs and tone marks are
+  separate characters that aren't letters. An accent that merges into its letter, as in é, is fine.
+- Turkish i and ı both become I, so kir and kır are one word, while iki and İki are two.
+- A ligature such as ﬁ or œ is one letter, on one ring. So ﬁsh has three letters, and isn't FISH.
+
 ## What's proved
 - Every puzzle has a winning position, however its rings have been turned.
 - No puzzle is solved when it's dealt. That's checked on every deal: the dealer tests each

@@ -71,3 +71,10 @@ test "no letter of any alphabet makes a different word by its case" {
     }
   }
 }
+
+test "a ring holds one character, and case ignores the language" {
+  expect parsed("किताब कमल") == "कमल"
+  expect parsed("บ้าน แมว") == "แมว"
+  expect parsed("kir kır iki İki") == "KIR IKI İKI"
+  expect parsed("ﬁsh fish œuf") == "ﬁSH FISH ŒUF"
+}
