@@ -106,3 +106,17 @@ test "a second word file is refused, and not ignored" {
   Env.arguments = ["words.txt", "words.txt"]
   expect main() == 2 and Stdout.out.is_empty()
 }
+
+const utf16_refusal = "rings: the word file is UTF-16, and must be saved as UTF-8."
+
+test "a UTF-16 file is refused as that, in either byte order" {
+  run_as_written()
+  is_big_endian = each(false, true)
+  Env.arguments = ["words.txt"]
+  Fs.files["words.txt"] = "\u{feff}cat dog hen pig".char_list().flat_map(char => {
+    unit = u16(Int(char))
+    concat([if is_big_endian { unit.be_bytes() } else { unit.le_bytes() }])
+  })
+
+  expect main() == 1 and Log.lines == [utf16_refusal] and Stdout.out.is_empty()
+}
