@@ -120,3 +120,17 @@ test "a UTF-16 file is refused as that, in either byte order" {
 
   expect main() == 1 and Log.lines == [utf16_refusal] and Stdout.out.is_empty()
 }
+
+test "a file is called UTF-16 exactly when it begins with one of the marks" (rest: List<u8>) {
+  run_as_written()
+  choices: List<u8> = [0xff, 0xfe, 0xef, 0, ' ']
+  start = [each(choices), each(choices)]
+
+  // Text in UTF-16 can have bytes that look like words, and a mark's bytes can turn up later on.
+  Env.arguments = ["words.txt"]
+  Fs.files["words.txt"] = concat([start, [0xff, 0xfe, 0xff], rest, " bird fish"])
+  Stdin.after(1s, "q")
+  is_utf16 = start == [0xff, 0xfe] or start == [0xfe, 0xff]
+  expect main() == if is_utf16 { 1 } else { 0 }
+  expect if is_utf16 { Log.lines == [utf16_refusal] } else { not Log.lines.has(utf16_refusal) }
+}
