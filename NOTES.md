@@ -5,7 +5,7 @@
   and at least 1 in 50 first-level puzzles starts with one showing. A list to avoid would stop that
   at the deal, though not after a turn.
 - Should the game say how many of a file's entries it left out? It says nothing, so a Latin-1 file
-  quietly loses its accented words, and a UTF-16 file is refused as if it had no words.
+  quietly loses its accented words.
 
 ## Rules that must always hold
 1. Every puzzle I'm dealt can be solved, however I've turned the rings since.
@@ -34,7 +34,8 @@
   They're ordered by the number of ways to set the rings.
 - A level may be left out when nearly all its scrambles are solved: it is if 500 in a row were. If
   that happens at a later deal, the level's last puzzle is dealt again.
-- A word file that can't be read, or that leaves no level, is refused with exit code 1.
+- A word file that can't be read, or that leaves no level, is refused with exit code 1. So is one
+  that begins with a UTF-16 byte-order mark, by saying that it must be saved as UTF-8.
 - A ring holds one character, and case ignores the language.
 - Accents count, so É isn't E. A word with a byte that isn't UTF-8 is left out, and so is one
   with a letter that doesn't show, such as a Hangul filler, or with a mark that doesn't merge into

@@ -10,12 +10,17 @@ pub type Word = List<Char>
 
 pub type Dictionary { pub readonly words: Set<Word> }
 
-const everyday_words: [u8] = embed "words.txt"
+const everyday_words: Str = embed "words.txt"
 
-pub fn Dictionary.built_in() -> Dictionary { Dictionary.from_bytes(everyday_words) }
+pub fn Dictionary.built_in() -> Dictionary { Dictionary.parse(everyday_words) }
+
+pub type SavedAsUtf16 {}
 
 // Reads a word file. A byte that isn't UTF-8 spoils only the word that it's in.
-pub fn Dictionary.from_bytes(file: [u8]) -> Dictionary { Dictionary.parse(file.utf8_lossy()) }
+pub fn Dictionary.from_bytes(file: [u8]) -> Dictionary {
+  if file.starts_with([0xff, 0xfe]) or file.starts_with([0xfe, 0xff]) { fail SavedAsUtf16 {} }
+  Dictionary.parse(file.utf8_lossy())
+}
 
 // Reads words that are separated by white space or commas, and leaves out those that can't go on
 // the rings.

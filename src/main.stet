@@ -6,7 +6,7 @@ import io
 import screen_io { ScreenIo }
 import terminal
 import extra/term_ui as ui
-import ./dictionary { Dictionary, max_letters, min_letters }
+import ./dictionary { Dictionary, SavedAsUtf16, max_letters, min_letters }
 import ./game { Game }
 import ./view
 import ./wheel
@@ -48,7 +48,13 @@ fn refuse_words() -> u8 {
 
 fn main() -> u8 {
   options = cli.read<Options>("rings") catch e { return cli.report(e) }
-  words = load_words(options.words) catch e { return io.report(1, "rings: can't read {e}") }
+  words = load_words(options.words) catch e {
+    return match e {
+      io.Error(reason) => io.report(1, "rings: can't read {reason}")
+      SavedAsUtf16(_) => io.report(1, "rings: the word file is UTF-16, and must be saved as UTF-8.")
+    }
+  }
+
   current = Game.new(words, Random.below(Int.max_value())) else return refuse_words()
 
   var app = view.App.new(current)
