@@ -134,3 +134,16 @@ test "a file is called UTF-16 exactly when it begins with one of the marks" (res
   expect main() == if is_utf16 { 1 } else { 0 }
   expect if is_utf16 { Log.lines == [utf16_refusal] } else { not Log.lines.has(utf16_refusal) }
 }
+
+const pipe_refusal =
+  "rings: the keys come from standard input, so it must be a terminal. Words belong in a file."
+
+test "words that are piped in are refused, since the keys come from standard input" {
+  run_as_written()
+  Terminal.has_piped_input = true
+  Stdin.input = copy "cat dog hen pig".bytes
+  Stdin.stays_open = false
+  Fs.files["/dev/stdin"] = Stdin.input
+  if each(true, false) { Env.arguments = ["/dev/stdin"] }
+  expect main() == 1 and Log.lines == [pipe_refusal] and Stdout.out.is_empty()
+}
