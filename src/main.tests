@@ -147,3 +147,28 @@ test "words that are piped in are refused, since the keys come from standard inp
   if each(true, false) { Env.arguments = ["/dev/stdin"] }
   expect main() == 1 and Log.lines == [pipe_refusal] and Stdout.out.is_empty()
 }
+
+test "a game that can't start names the first thing that's wrong: the words, the input, the output" {
+  run_as_written()
+  Terminal.attached = each(true, false)
+  Terminal.has_piped_input = each(false, true)
+  Terminal.has_piped_output = each(false, true)
+  Fs.files["good.txt"] = copy "cat dog hen pig".bytes
+  Fs.files["few.txt"] = copy "cat bird".bytes
+  Fs.files["wide.txt"] = [0xff, 0xfe, 'a', 0]
+  file = each("", "good.txt", "few.txt", "wide.txt", "lost.txt")
+  if file != "" { Env.arguments = [file] }
+
+  Stdin.after(1s, "q")
+  problem: Str? = match file {
+    "few.txt" => "can't make a puzzle"
+    "wide.txt" => utf16_refusal
+    "lost.txt" => "can't read"
+    _ if Terminal.has_piped_input or not Terminal.attached => pipe_refusal
+    _ if Terminal.has_piped_output => "can't use the terminal"
+    else => none
+  }
+
+  expect main() == if problem is none { 0 } else { 1 }
+  if problem is some(words) { expect Log.lines.size == 1 and Log.lines[0].contains(words) }
+}
