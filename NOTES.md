@@ -41,7 +41,8 @@
   with a letter that doesn't show, such as a Hangul filler, or with a mark that doesn't merge into
   its letter.
 - ß and ẞ are one letter, which shows as ß. A byte-order mark separates words, as a space does.
-- The word file can't be standard input, which is where the keys come from.
+- If the game could start but standard input isn't a terminal, it says that the keys come from there
+  and that words belong in a file, and exits with 1.
 - With fewer than 256 colors, or with NO_COLOR, the rings are dotted lines.
 - A window that's too small for the wheel says so, and the game can go on in the list of spokes.
   The title, the counts and the help on the keys give way to the list. If the whole list still

@@ -46,6 +46,11 @@ fn refuse_words() -> u8 {
   io.report(1, "rings: can't make a puzzle from those words. It needs {needed}.")
 }
 
+fn refuse_input() -> u8 {
+  reason: LogLine = "the keys come from standard input, so it must be a terminal"
+  io.report(1, "rings: {reason}. Words belong in a file.")
+}
+
 fn main() -> u8 {
   options = cli.read<Options>("rings") catch e { return cli.report(e) }
   words = load_words(options.words) catch e {
@@ -56,6 +61,7 @@ fn main() -> u8 {
   }
 
   current = Game.new(words, Random.below(Int.max_value())) else return refuse_words()
+  if not Terminal.is_terminal(:input) { return refuse_input() }
 
   var app = view.App.new(current)
   ending = run_on_screen(edit app) catch e {

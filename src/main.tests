@@ -44,7 +44,7 @@ test "the terminal is put back after SIGTERM" {
 
 test "it says so if there's no terminal" {
   Terminal.attached = false
-  expect main() == 1 and Log.lines.any(line => line.contains("can't use the terminal"))
+  expect main() == 1 and Log.lines == [input_refusal]
 }
 
 test "the rings are bands of color only if the terminal has the colors" {
@@ -135,7 +135,7 @@ test "a file is called UTF-16 exactly when it begins with one of the marks" (res
   expect if is_utf16 { Log.lines == [utf16_refusal] } else { not Log.lines.has(utf16_refusal) }
 }
 
-const pipe_refusal =
+const input_refusal =
   "rings: the keys come from standard input, so it must be a terminal. Words belong in a file."
 
 test "words that are piped in are refused, since the keys come from standard input" {
@@ -145,7 +145,7 @@ test "words that are piped in are refused, since the keys come from standard inp
   Stdin.stays_open = false
   Fs.files["/dev/stdin"] = Stdin.input
   if each(true, false) { Env.arguments = ["/dev/stdin"] }
-  expect main() == 1 and Log.lines == [pipe_refusal] and Stdout.out.is_empty()
+  expect main() == 1 and Log.lines == [input_refusal] and Stdout.out.is_empty()
 }
 
 test "a game that can't start names the first thing that's wrong: the words, the input, the output" {
@@ -164,7 +164,7 @@ test "a game that can't start names the first thing that's wrong: the words, the
     "few.txt" => "can't make a puzzle"
     "wide.txt" => utf16_refusal
     "lost.txt" => "can't read"
-    _ if Terminal.has_piped_input or not Terminal.attached => pipe_refusal
+    _ if Terminal.has_piped_input or not Terminal.attached => input_refusal
     _ if Terminal.has_piped_output => "can't use the terminal"
     else => none
   }
