@@ -1,5 +1,5 @@
 import ./dictionary { spell }
-import ./helpers { puzzle_of }
+import ./helpers { puzzle_of, readings }
 import ./model { Model }
 import ./solver
 
@@ -113,4 +113,33 @@ test "a puzzle of all nonsense is found, even where most mixes of the words are 
   puzzle = deal(dictionary, level, edit rng) else panic("nothing was dealt")
   expect puzzle.ring_count() == level.rings and Set.of(puzzle.words).size == level.spokes
   expect every spoke in 0..level.spokes { not words.has(spell(puzzle.reading(spoke))) }
+}
+
+// What the two spokes read at the start, in alphabetical order.
+fn start_of(words: Str, seed: Int) -> Text {
+  puzzle = deal_from(words, 2, seed) else panic("nothing was dealt")
+  readings(puzzle).words().list().sorted().join(" ")
+}
+
+test "SIT and TOP never start as TIT and SOP" {
+  expect start_of("sit top", seed: each(0..20)) is "SOT TIP" | "SIP TOT"
+}
+
+test "SIT and TOT are dealt, though their only unsolved start is rude" {
+  expect start_of("sit tot", seed: each(0..5)) == "SOT TIT"
+}
+
+test "the rings of a built-in puzzle never have the letters of the commonest rude words" {
+  set_time_limit(120s)
+  dictionary = Frozen.of(Dictionary.built_in())
+  var rng = random.new(1)
+  for level in levels(dictionary.value) {
+    for _ in 0..100 {
+      puzzle = deal(dictionary, level, edit rng) else panic("nothing was dealt")
+      for word in "ASS TIT TITS SHIT BITCH WANKER".words() {
+        if word.size != level.rings { continue }
+        expect any ring in 0..word.size { puzzle.words.all(it => it[ring] != Char(word[ring])) }
+      }
+    }
+  }
 }
