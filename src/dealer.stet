@@ -2,6 +2,7 @@
 import random { Rng }
 import ./dictionary { Dictionary, Word, max_letters, min_letters }
 import ./puzzle { Direction, Puzzle, Turn, max_spokes, min_spokes }
+import ./rude
 
 pub data Level { rings: Size, spokes: Size }
   where min_letters <= rings <= max_letters and min_spokes <= spokes <= max_spokes
@@ -37,6 +38,7 @@ pub fn deal(dictionary: Frozen<Dictionary>, level: Level, edit rng: Rng) -> Puzz
 
   // The puzzle is judged by all the words, and not just by those that were planned.
   claim if result is some(dealt) { identical(dealt.dictionary, dictionary) }
+  claim if result is some(dealt) and dictionary.is_built_in { rude.never_shows(dealt) }
 
   candidates = dictionary.of_length(level.rings)
   if candidates.size < level.spokes { return none }

@@ -54,10 +54,12 @@ test "a word that shows from the start is a worse flaw than being one turn from 
   expect 0 < flaws(near) < flaws(lit)
 }
 
-// How many words show, and whether one turn would win. Less is better, and the first matters more.
-fn faults(words: Set<List<Char>>, take letters: model.Letters) -> (Int, Bool) {
+// How many rude words show, how many of the file's, and whether one turn would win. Less is better,
+// and the earlier ones matter more.
+fn faults(words: Set<List<Char>>, take letters: model.Letters) -> (Int, Int, Bool) {
+  rude_count = letters.count(spoke => rude.words.has(spoke) and not words.has(spoke))
   start = Model { words, letters }
-  (start.word_count(), start.fewest_turns() == 1)
+  (rude_count, start.word_count(), start.fewest_turns() == 1)
 }
 
 test "three words get the best of all their scrambles, unless every one is solved" {
@@ -66,7 +68,22 @@ test "three words get the best of all their scrambles, unless every one is solve
   var words = Set<List<Char>>()
   rings = rng.between(3, 4)
   while words.size < 3 { words.add(List.filled_by(rings, _ => letters[rng.below(3)])) }
+  expect_best_scramble(words, rings, edit rng)
+}
 
+test "three words get the best of all their scrambles where many are rude, or are listed as words" {
+  var rng = random.new(each(0..60))
+  sources = each("ASS TIT", "FAG CUM WOP", "TITS SHIT").words().map(word => word.char_list())
+  rings = sources[0].size
+  var words = Set<List<Char>>()
+  while words.size < 3 {
+    words.add(List.filled_by(rings, ring => sources[rng.below(sources.size)][ring]))
+  }
+
+  expect_best_scramble(words, rings, edit rng)
+}
+
+fn expect_best_scramble(words: Set<List<Char>>, rings: Size, edit rng: Rng) {
   // There are two orders around the wheel, and three places for each ring.
   var scrambles: List<model.Letters> = [words.keys(), words.keys().reversed()]
   for ring in 0..rings {
@@ -75,7 +92,7 @@ test "three words get the best of all their scrambles, unless every one is solve
     })
   }
 
-  best = scrambles.map(start => faults(words, start)).filter(found => found.0 < 3).min()
+  best = scrambles.map(start => faults(words, start)).filter(found => found.1 < 3).min()
   dictionary = Frozen.of(Dictionary.parse(words.map(word => spell(word)).join(" ")))
   dealt = deal(dictionary, Level { rings, spokes: 3 }, edit rng)
   expect dealt.map(puzzle => faults(words, List.filled_by(3, spoke => puzzle.reading(spoke))))
@@ -142,4 +159,12 @@ test "the rings of a built-in puzzle never have the letters of the commonest rud
       }
     }
   }
+}
+
+test "a rude start is a worse flaw than seven lit spokes that are one turn from a win" {
+  crude = puzzle_of("SIT TOP", [1, 0, 0])
+  easy = puzzle_of("TOP BIT FIT HIT KIT LIT PIT SIT", [0, 0, 1], others: "TOT")
+  expect readings(crude) == "TIT SOP" and crude.lit_count() == 0
+  expect easy.lit_count() == 7 and solver.nearest_win(easy).turns == 1
+  expect flaws(easy) < flaws(crude)
 }

@@ -8,11 +8,15 @@ pub const max_letters = 8
 // A word's letters, in capitals.
 pub type Word = List<Char>
 
-pub type Dictionary { pub readonly words: Set<Word> }
+pub type Dictionary { pub readonly words: Set<Word>, pub readonly is_built_in: Bool = false }
 
 const everyday_words: Str = embed "words.txt"
 
-pub fn Dictionary.built_in() -> Dictionary { Dictionary.parse(everyday_words) }
+pub fn Dictionary.built_in() -> Dictionary {
+  claim result.is_built_in
+
+  Dictionary { ..Dictionary.parse(everyday_words), is_built_in: true }
+}
 
 pub type SavedAsUtf16 {}
 

@@ -4,6 +4,7 @@ import random { Rng }
 import ./dealer { Level }
 import ./dictionary { Dictionary }
 import ./puzzle { Direction, Puzzle, Turn, is_after_turn }
+import ./rude
 import ./solver
 
 // A turn that a hint made, and how far from a win it left the rings.
@@ -39,6 +40,12 @@ pub type Game {
   claim identical(@round.puzzle.dictionary, @dictionary)
   claim every method { identical(@dictionary, old @dictionary) }
 
+  // With the built-in words, no turning of the rings spells a rude word.
+  claim if @dictionary.is_built_in {
+    every dealt in @deals { rude.never_shows(dealt) }
+  }
+  claim if @dictionary.is_built_in { rude.never_shows(@round.puzzle) }
+
   // Par can be reached from the deal, and no way of playing beats it.
   claim if @round.turns == 0 { solver.is_from_winning(@round.puzzle, @round.par) }
   claim solver.needs_at_least(@round.puzzle, @round.par - @round.turns)
@@ -54,7 +61,7 @@ fn start_round(take puzzle: Puzzle) -> Round {
 // Returns none if no puzzle could be made from these words.
 pub fn Game.new(take dictionary: Dictionary, seed: Int) -> Game? {
   claim if result is some(started) { not started.is_won() and started.round.turns == 0 }
-  claim if result is some(started) { identical(started.dictionary.words, dictionary.words) }
+  claim if result is some(started) { identical(started.dictionary.value, dictionary) }
 
   words = Frozen.of(dictionary)
   var rng = random.new(seed), deals = List<Puzzle>()

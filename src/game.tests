@@ -1,3 +1,5 @@
+import ./helpers { readings }
+
 fn new_game(seed: Int) -> Game {
   Game.new(Dictionary.built_in(), seed) else panic("nothing was dealt")
 }
@@ -103,4 +105,20 @@ test "if the dealer is unlucky, the level's last puzzle is dealt again as it beg
   }
 
   expect repeats > 0
+}
+
+test "once a level has had a start that isn't rude, it never gets one that is" {
+  // A scramble with TOT in it is solved or shows TIT. The dealer often misses DOG among so many.
+  rhymes = List.filled_by(1500, at => "{Char.of(u32(0x4e00 + at)) else panic("it's a letter")}IT")
+  words = Dictionary.parse("TOT DOG " + rhymes.join(" "))
+  var game = Game.new(words, 1) else panic("nothing was dealt")
+  var was_polite = false
+  for _ in 0..30 {
+    is_polite = not readings(game.round.puzzle).contains("TIT")
+    expect is_polite or not was_polite
+    was_polite = is_polite
+    game.deal(0)
+  }
+
+  expect was_polite
 }
