@@ -1,9 +1,6 @@
 # Notes
 
 ## Open questions about the spec
-- Should rude words be kept off the spokes? The built-in list has none, so they count as nonsense,
-  and at least 1 in 50 first-level puzzles starts with one showing. A list to avoid would stop that
-  at the deal, though not after a turn.
 - Should the game say how many of a file's entries it left out? It says nothing, so a Latin-1 file
   quietly loses its accented words.
 
@@ -18,6 +15,7 @@
 6. What I see is the puzzle: every letter shows on its own ring and spoke, a spoke is lit
    exactly when it's a word, and the marked ring is the one that the arrows will turn.
 7. What I'm told is true: a hint names the turn that it made, and no win takes fewer turns than par.
+8. With the built-in words, no turning of the rings spells a word of the rude list on a spoke.
 
 ## Other rules
 - The rings lock at a win, so that a held key can't run past it.
@@ -28,7 +26,12 @@
   another.
 - H, N and Q work as capitals too, ? is a hint, and = is +.
 - Where no all-nonsense start is found, as with just CAT, BAT, HAT and DOG, the puzzle is dealt
-  unsolved with as few lit spokes as were found.
+  unsolved with as few lit spokes as were found, subject to the rule on rude starts.
+- With a word file, a rude start is worse than any number of lit spokes, or a win that's one turn
+  away. If every unsolved start that was found is rude, one with the fewest rude spokes is dealt.
+- If a later deal has more rude spokes than the level's last puzzle had, that one is dealt again.
+- The rude list also has milder and sexual words, such as DAMN and SEX. It leaves out everyday words
+  that are seldom meant rudely, such as HOE and NIP.
 - The dealer avoids puzzles that one turn would win, where the words allow it.
 - Each length of word has levels of 4, 6 and 8 spokes, or as few as 2 if it's short of words.
   They're ordered by the number of ways to set the rings.

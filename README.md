@@ -21,6 +21,9 @@ There are twelve levels, from 3 rings with 4 spokes to 6 rings with 8. *Par* is 
 that could win the puzzle as it was dealt. The wheel grows with the window, and every level fits in
 80 by 24.
 
+With the built-in words, no turning of the rings spells an obscenity or a slur from the list in
+src/rude.txt. Only a whole spoke counts, read from the center outward.
+
 ## Your own words
 
     echo "apple lemon mango melon peach grape" > /tmp/fruit.txt
@@ -29,6 +32,10 @@ that could win the puzzle as it was dealt. The wheel grows with the window, and 
 The file is UTF-8, with words separated by lines, spaces or commas, in any case. It replaces the
 built-in list, and the levels follow from the words that it has. Entries that aren't 3 to 8 letters,
 or that have anything but letters, are left out.
+
+With a word file, only a puzzle's start is kept free of rude words, so a turn may still spell one.
+Even the start can be rude, if the dealer finds no other that's unsolved, as with just "sit tot".
+A word that your file lists is never rude.
 
 A ring holds one character, and case ignores the language:
 - Most Hindi words and many Thai ones are left out, since their vowel signs and tone marks are
@@ -40,6 +47,8 @@ A ring holds one character, and case ignores the language:
 - Every puzzle has a winning position, however its rings have been turned.
 - No puzzle is solved when it's dealt. That's checked on every deal: the dealer tests each
   scramble, and drops those that are.
+- With the built-in words, no position of any puzzle spells a word of the rude list. That's checked
+  on every deal too.
 - The game is won exactly when every spoke is in the dictionary that the game was started with,
   planned words or not. That holds for every deal, at every level.
 - Until then, a turn carries the selected ring's letters one spoke around, the way that was asked,
@@ -61,6 +70,7 @@ dictionary, how a key reaches the game, or how the game reaches the screen.
   the whole message, or else asks for more room.
 - That the dealer finds a puzzle of the level's size, and that every spoke starts as nonsense, with
   the built-in words and with lists of rhymes.
+- That a word file's puzzles avoid rude starts, and that the rude list is read from its file.
 - Reading a word file, starting the game with its words, and choosing the levels.
 - That the rest of the program doesn't panic or hang. A script plays it to a win with a million
   words.

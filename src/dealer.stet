@@ -10,7 +10,8 @@ pub data Level { rings: Size, spokes: Size }
 // Even numbers of spokes make symmetrical wheels, which read best on a grid.
 const spoke_counts = [4, 6, 8]
 
-// The built-in words give a flawless puzzle within a few tries. The rest are for odd word files.
+// The built-in words give a flawless puzzle in some dozens of tries. The rest are for odd word
+// files.
 const max_tries = 500
 const max_changes = 5000
 
@@ -48,8 +49,8 @@ pub fn deal(dictionary: Frozen<Dictionary>, level: Level, edit rng: Rng) -> Puzz
     words = rng.sample(candidates, level.spokes)
     position = List.filled_by(level.rings, _ => rng.below(level.spokes))
     puzzle = Puzzle.new(dictionary, words, position)
-    if puzzle.is_solved() { continue }
-    if flaws(puzzle) == 0 { return puzzle }
+    if not may_be_dealt(puzzle) { continue }
+    if flaws(puzzle) == flawless { return puzzle }
     if best is some(kept) and flaws(kept) <= flaws(puzzle) { continue }
     best = puzzle
   }
@@ -61,15 +62,17 @@ pub fn deal(dictionary: Frozen<Dictionary>, level: Level, edit rng: Rng) -> Puzz
 // toward one a word at a time. It keeps changes that are merely no worse, to get out of dead ends.
 fn improved(take start: Puzzle, candidates: [Word], edit rng: Rng) -> Puzzle {
   proved require not start.wins_at(start.position)
+  proved require if start.dictionary.is_built_in { rude.never_shows(start) }
   proved require every word in candidates {
     word.size == start.position.size and start.dictionary.words.has(word)
   }
 
   claim not result.wins_at(result.position) and identical(result.dictionary, start.dictionary)
+  claim if result.dictionary.is_built_in { rude.never_shows(result) }
 
   var best = start
   for _ in 0..max_changes {
-    if flaws(best) == 0 { break }
+    if flaws(best) == flawless { break }
     word = rng.choice(candidates) else panic("the puzzle was made from some of them")
     spoke = rng.below(best.spoke_count())
 
@@ -77,15 +80,24 @@ fn improved(take start: Puzzle, candidates: [Word], edit rng: Rng) -> Puzzle {
     var words = best.words
     if words.find(word) is some(other) { words.swap(spoke, other) } else { words[spoke] = word }
     changed = Puzzle.new(best.dictionary, words, best.position)
-    if not changed.is_solved() and flaws(changed) <= flaws(best) { best = changed }
+    if may_be_dealt(changed) and flaws(changed) <= flaws(best) { best = changed }
   }
 
   best
 }
 
-// A word that shows from the start is a worse flaw than being too easy.
-fn flaws(puzzle: Puzzle) -> Int {
-  2 * puzzle.lit_count() + if is_one_turn_from_winning(puzzle) { 1 } else { 0 }
+// A word file may leave no way around a rude word, so there it's only a flaw.
+fn may_be_dealt(puzzle: Puzzle) -> Bool {
+  not puzzle.is_solved() and not (puzzle.dictionary.is_built_in and rude.can_show(puzzle))
+}
+
+// Rude spokes, lit spokes, and being too easy. Each is worse than any amount of those after it.
+type Flaws = (Int, Int, Bool)
+
+const flawless: Flaws = (0, 0, false)
+
+fn flaws(puzzle: Puzzle) -> Flaws {
+  (rude.count_showing(puzzle), puzzle.lit_count(), is_one_turn_from_winning(puzzle))
 }
 
 fn is_one_turn_from_winning(puzzle: Puzzle) -> Bool {

@@ -51,7 +51,7 @@ test "a word that shows from the start is a worse flaw than being one turn from 
   lit = puzzle_of("CAT DOG HEN PIX", [2, 0, 0], others: "HAT")
   expect near.lit_count() == 0 and solver.nearest_win(near).turns == 1
   expect lit.lit_count() == 1 and solver.nearest_win(lit).turns == 2
-  expect 0 < flaws(near) < flaws(lit)
+  expect flawless < flaws(near) < flaws(lit)
 }
 
 // How many rude words show, how many of the file's, and whether one turn would win. Less is better,
@@ -146,16 +146,16 @@ test "SIT and TOT are dealt, though their only unsolved start is rude" {
   expect start_of("sit tot", seed: each(0..5)) == "SOT TIT"
 }
 
-test "the rings of a built-in puzzle never have the letters of the commonest rude words" {
+test "the rings of a built-in puzzle never have the letters of a rude word" {
   set_time_limit(120s)
   dictionary = Frozen.of(Dictionary.built_in())
   var rng = random.new(1)
   for level in levels(dictionary.value) {
     for _ in 0..100 {
       puzzle = deal(dictionary, level, edit rng) else panic("nothing was dealt")
-      for word in "ASS TIT TITS SHIT BITCH WANKER".words() {
+      for word in rude.words {
         if word.size != level.rings { continue }
-        expect any ring in 0..word.size { puzzle.words.all(it => it[ring] != Char(word[ring])) }
+        expect any ring in 0..word.size { puzzle.words.all(dealt => dealt[ring] != word[ring]) }
       }
     }
   }

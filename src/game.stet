@@ -92,11 +92,16 @@ pub fn Game.deal(edit self, level: Int) {
   require 0 <= level < @level_count()
   claim @level == level and not @is_won()
   claim @round.turns == 0 and @round.last_hint is none
+  claim rude.count_showing(@round.puzzle) <= rude.count_showing((old @deals)[level])
 
   // With an odd word file the dealer can be unlucky, and then the level's last deal is used again.
   last = @deals[level]
   shape = Level { rings: last.ring_count(), spokes: last.spoke_count() }
-  if dealer.deal(@dictionary, shape, edit @rng) is some(puzzle) { @deals[level] = puzzle }
+  if dealer.deal(@dictionary, shape, edit @rng) is some(puzzle)
+      and rude.count_showing(puzzle) <= rude.count_showing(last) {
+    @deals[level] = puzzle
+  }
+
   @level = level
   @round = start_round(@deals[level])
 }

@@ -117,6 +117,20 @@ pub fn Puzzle.is_solved(self) -> Bool {
   every spoke in 0..@spoke_count() { @is_lit(spoke) }
 }
 
+pub spec fn Puzzle.has_on_rings(self, word: [Char]) -> Bool {
+  word.size == @position.size and every ring in 0..word.size {
+    any planned in @words { planned[ring] == word[ring] }
+  }
+}
+
+// Whether some turning of the rings would put this word on a spoke.
+pub fn Puzzle.can_spell(self, word: [Char]) -> Bool {
+  claim result == @has_on_rings(word)
+
+  word.size == @ring_count()
+    and every ring in 0..word.size { @words.any(planned => planned[ring] == word[ring]) }
+}
+
 // That ring has moved by one notch, and nothing else has changed.
 pub spec fn is_after_turn(before: Puzzle, after: Puzzle, turn: Turn) -> Bool {
   turn.ring < before.position.size

@@ -14,3 +14,19 @@ pub spec fn never_shows(puzzle: Puzzle) -> Bool {
     }
   }
 }
+
+pub fn can_show(puzzle: Puzzle) -> Bool {
+  claim result or never_shows(puzzle)
+
+  words.any(word => puzzle.can_spell(word))
+}
+
+// The spokes that are rude as the rings stand. A word that the player's file lists never is.
+pub fn count_showing(puzzle: Puzzle) -> Int {
+  var count = 0
+  for spoke in 0..puzzle.spoke_count() {
+    if words.has(puzzle.reading(spoke)) and not puzzle.is_lit(spoke) { count += 1 }
+  }
+
+  count
+}

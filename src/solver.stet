@@ -113,18 +113,11 @@ fn word_beginnings(puzzle: Puzzle) -> Set<Word> {
 
   var beginnings = Set<Word>()
   for word in puzzle.dictionary.words {
-    if not can_spell(puzzle, word) { continue }
+    if not puzzle.can_spell(word) { continue }
     for length in 0..word.size + 1 { beginnings.add(word[..length]) }
   }
 
   beginnings
-}
-
-fn can_spell(puzzle: Puzzle, word: [Char]) -> Bool {
-  claim result == is_on_rings(puzzle, word)
-
-  word.size == puzzle.ring_count()
-    and every ring in 0..word.size { puzzle.words.any(planned => planned[ring] == word[ring]) }
 }
 
 fn turns_to(puzzle: Puzzle, offsets: [Int]) -> Int {

@@ -12,16 +12,10 @@ spec fn none_nearer(puzzle: Puzzle, offsets: [Int], turns: Int) -> Bool {
   }
 }
 
-spec fn is_on_rings(puzzle: Puzzle, word: [Char]) -> Bool {
-  word.size == puzzle.position.size and every ring in 0..word.size {
-    any planned in puzzle.words { planned[ring] == word[ring] }
-  }
-}
-
 // Nothing that could become a word is missing, and whatever is of full length is a word.
 spec fn are_beginnings(puzzle: Puzzle, beginnings: Set<Word>) -> Bool {
   (every word in puzzle.dictionary.words {
-    if is_on_rings(puzzle, word) {
+    if puzzle.has_on_rings(word) {
       every length in 0..=word.size { beginnings.has(word[..length]) }
     }
   })
