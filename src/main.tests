@@ -58,9 +58,9 @@ test "the rings are bands of color only if the terminal has the colors" {
   expect last_screen().contains("▀") == has_colors and last_screen().contains("●") != has_colors
 }
 
-fn pass_word_file(text: Str) {
+fn pass_word_file(bytes: [u8]) {
   Env.arguments = ["words.txt"]
-  Fs.files["words.txt"] = copy text.bytes
+  Fs.files["words.txt"] = copy bytes
 }
 
 test "a word file takes the place of the built-in words" {
@@ -171,4 +171,61 @@ test "a game that can't start names the first thing that's wrong: the words, the
 
   expect main() == if problem is none { 0 } else { 1 }
   if problem is some(words) { expect Log.lines.size == 1 and Log.lines[0].contains(words) }
+}
+
+// Runs the game on a word file, and types these keys.
+fn play(file: [u8], keys: Str) -> u8 {
+  run_as_written()
+  pass_word_file(file)
+  Stdin.after(1s, keys)
+  Stdin.after(2s, "q")
+  main()
+}
+
+const spelling_list = "frog bird fish\ndon't ox\nchocolate FROG\n"
+
+test "entries that are left out are counted on the first screen, and listed after q" {
+  (keys, message) = each(
+    ("", "Left out 3 of 7 entries. They're listed when you quit."),
+    ("\x1b[A", "Turn the rings until every spoke spells a word, from the center outward."),
+  )
+
+  expect play(spelling_list, keys) == 0 and last_screen().lines()[22].trim() == message
+  expect Log.lines == [
+    "rings: line 2: left out don't (not all letters)",
+    "rings: line 2: left out ox (too short)",
+    "rings: line 3: left out chocolate (too long)",
+  ]
+}
+
+test "a Latin-1 file plays without its accented words, and says that they aren't UTF-8" {
+  file = "café mère noël chat lune".char_list().map(char => u8(Int(char)))
+  expect play(file, "hhhh") == 0
+  expect ["C H A T ✓", "L U N E ✓"].all(word => last_screen().contains(word))
+  expect Log.lines == [
+    `rings: line 1: left out caf\xe9 (not UTF-8)`,
+    `rings: line 1: left out m\xe8re (not UTF-8)`,
+    `rings: line 1: left out no\xebl (not UTF-8)`,
+  ]
+
+  Stdout.out.clear()
+  expect play(file, "") == 0 and last_screen().contains("Left out 3 of 5 entries.")
+}
+
+test "a refused file lists its first 20 entries that were left out, with no raw escapes" {
+  expect play("ca\x1bt\n".repeat(25), "") == 1 and Stdout.out.is_empty()
+  expect Log.lines.size == 22 and Log.lines[0].contains("can't make a puzzle")
+  for line in 1..=20 {
+    expect Log.lines[line] == "rings: line {line}: " + `left out ca\u{1b}t (not all letters)`
+  }
+
+  expect Log.lines[21] == "rings: left out 5 more"
+}
+
+test "a rude word in the file plays like any other, and nothing is said if nothing is left out" {
+  is_won = each(false, true)
+  expect play("tit hen owl jay", if is_won { "hhhhhh" } else { "" }) == 0
+  expect last_screen().count("✓") == if is_won { 4 } else { 0 }
+  expect last_screen().contains("T I T ✓") == is_won
+  expect not last_screen().contains("Left out") and Log.lines.is_empty()
 }
