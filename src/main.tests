@@ -229,3 +229,47 @@ test "a rude word in the file plays like any other, and nothing is said if nothi
   expect last_screen().contains("T I T ✓") == is_won
   expect not last_screen().contains("Left out") and Log.lines.is_empty()
 }
+
+// An entry, and how it's listed if it's left out.
+table Sample     | bytes: List<u8>                          | listed: Str {
+  shortest       | concat(["cat"])                          | ""
+  longest        | concat(["ELEPHANT"])                     | ""
+  accented       | concat(["e\u{301}le\u{300}ves\u{301}e"]) | ""
+  short          | concat(["ox"])                           | "ox (too short)"
+  short_accented | concat(["e\u{301}e\u{301}"])             | "e\u{301}e\u{301} (too short)"
+  long           | concat(["elephants"])                    | "elephants (too long)"
+  huge           | concat(["é".repeat(2000)])               | "éééééééééééééééééééééééééééééé… (too long)"
+  short_number   | concat(["1."])                           | "1. (not all letters)"
+  long_hyphen    | concat(["merry-go-round"])               | "merry-go-round (not all letters)"
+  replacement    | concat(["caf\u{fffd}"])                  | "caf\u{fffd} (not all letters)"
+  color          | concat(["\x1b[31m\u{9b}\x00"])           | `\u{1b}[31m\u{9b}\u{0} (not all letters)`
+  unseen         | concat(["a\u{202e}b\u{200b}\u{3164}"])   | `a\u{202e}b\u{200b}\u{3164} (not all letters)`
+  bad_byte       | concat([[0xa0]])                         | `\xa0 (not UTF-8)`
+  cut_off        | concat(["can't-read", [0xe2, 0x80]])     | `can't-read\xe2\x80 (not UTF-8)`
+}
+
+table Gap    | text: Str  | lines: Int {
+  space      | " "        | 0
+  comma      | ",\t"      | 0
+  wide_space | "\u{3000}" | 0
+  mark       | "\u{feff}" | 0
+  line       | "\n"       | 1
+  blank_line | "\r\n\r\n" | 2
+}
+
+test "every entry is counted, and is listed if it can't be played" (drawn: List<(Gap, Sample)>) {
+  var file = copy "bird fish frog goat".bytes, line = 1, entries = 4, listed = List<Text>()
+  for _ in 0..each(1, 20, 21) {
+    for (gap, sample) in drawn {
+      file += concat([gap.text, sample.bytes])
+      line += gap.lines
+      entries += 1
+      if sample.listed != "" { listed.push("rings: line {line}: left out {sample.listed}") }
+    }
+  }
+
+  expect play(file, "") == 0
+  expect last_screen().contains("Left out {listed.size} of {entries} entries.") == (listed.size > 0)
+  more: List<Text> = if listed.size > 20 { ["rings: left out {listed.size - 20} more"] } else { [] }
+  expect Log.lines == listed.first_items(20) + more
+}
