@@ -1,9 +1,5 @@
 # Notes
 
-## Open questions about the spec
-- Should the game say how many of a file's entries it left out? It says nothing, so a Latin-1 file
-  quietly loses its accented words.
-
 ## Rules that must always hold
 1. Every puzzle I'm dealt can be solved, however I've turned the rings since.
 2. No puzzle is already solved when I get it.
@@ -16,6 +12,7 @@
    exactly when it's a word, and the marked ring is the one that the arrows will turn.
 7. What I'm told is true: a hint names the turn that it made, and no win takes fewer turns than par.
 8. With the built-in words, no turning of the rings spells a word of the rude list on a spoke.
+9. Every entry of my file is either in the dictionary or counted as left out.
 
 ## Other rules
 - The rings lock at a win, so that a held key can't run past it.
@@ -44,6 +41,14 @@
   with a letter that doesn't show, such as a Hangul filler, or with a mark that doesn't merge into
   its letter.
 - ß and ẞ are one letter, which shows as ß. A byte-order mark separates words, as a space does.
+- The message about entries that were left out stays until a key that the game uses, even one that
+  changes nothing, as - does at the first level. Enter isn't such a key before a win.
+- Those entries are listed after q, and when the file leaves no level. They aren't after Ctrl-C or a
+  signal, or when there's no terminal to play on.
+- Each gets the first reason that applies: not UTF-8, not all letters, too short, too long.
+- Repeats count as entries. A repeat of a playable word isn't left out, and any other is each time.
+- A listed entry is cut after 30 characters. A bad byte shows as `\xe9`, and a control character or
+  an invisible one as `\u{1b}`. Lines end at LF or CR LF.
 - If the game could start but standard input isn't a terminal, it says that the keys come from there
   and that words belong in a file, and exits with 1.
 - With fewer than 256 colors, or with NO_COLOR, the rings are dotted lines.

@@ -31,7 +31,10 @@ src/rude.txt. Only a whole spoke counts, read from the center outward.
 
 The file is UTF-8, with words separated by lines, spaces or commas, in any case. It replaces the
 built-in list, and the levels follow from the words that it has. Entries that aren't 3 to 8 letters,
-or that have anything but letters, are left out.
+or that have anything but letters, are left out. The first screen says how many, and after q the
+first 20 are listed on standard error, each with its line and the reason. A file that makes no
+puzzle gets the same list. A UTF-16 file is refused, and words can't be piped in, since the keys
+come from standard input.
 
 With a word file, only a puzzle's start is kept free of rude words, so a turn may still spell one.
 Even the start can be rude, if the dealer finds no other that's unsolved, as with just "sit tot".
@@ -58,9 +61,11 @@ A ring holds one character, and case ignores the language:
 - After a win, turns and hints change nothing.
 - Each turn and hint is counted. A puzzle can be won in par, and never in fewer turns.
 - The search for the nearest win always ends, and can't panic unless the stack runs out.
+- Every entry that's found in a word file is either in the dictionary or counted as left out.
+  Finding the entries, and judging which are words, are only tested.
 
-The proofs stop at the game's state, in src/game.stet. They don't cover how a word file becomes the
-dictionary, how a key reaches the game, or how the game reaches the screen.
+The proofs stop at the dictionary and the game's state. They don't cover how the dictionary or a key
+reaches the game, or how the game reaches the screen.
 
 ## What's only tested
 - The keys, and all that's drawn. Tests play whole games, read the wheel and the list off the screen
@@ -72,5 +77,6 @@ dictionary, how a key reaches the game, or how the game reaches the screen.
   the built-in words and with lists of rhymes.
 - That a word file's puzzles avoid rude starts, and that the rude list is read from its file.
 - Reading a word file, starting the game with its words, and choosing the levels.
+- What's said about entries that were left out, a UTF-16 file and piped input.
 - That the rest of the program doesn't panic or hang. A script plays it to a win with a million
   words.

@@ -1,5 +1,7 @@
 // The words that puzzles are made from, and that a spoke may spell.
 import unicode
+import ./entries { Entry }
+import ./left_out { LeftOut, Reason }
 
 // A word has a ring for each letter, and more than eight don't read clearly in 24 rows.
 pub const min_letters = 3
@@ -20,37 +22,56 @@ pub fn Dictionary.built_in() -> Dictionary {
 
 pub type SavedAsUtf16 {}
 
-// Reads a word file. A byte that isn't UTF-8 spoils only the word that it's in.
-pub fn Dictionary.from_bytes(file: [u8]) -> Dictionary {
+pub data WordFile { dictionary: Dictionary, left_out: LeftOut }
+
+pub fn WordFile.from_bytes(file: [u8]) -> WordFile {
+  claim if succeeds { result.accounts_for(entries.split(file)) }
+
   if file.starts_with([0xff, 0xfe]) or file.starts_with([0xfe, 0xff]) { fail SavedAsUtf16 {} }
-  Dictionary.parse(file.utf8_lossy())
+  WordFile.from_entries(entries.split(file))
 }
 
-// Reads words that are separated by white space or commas, and leaves out those that can't go on
-// the rings.
+// Reads words as a file has them, and says nothing of those that can't go on the rings.
 pub fn Dictionary.parse(text: Str) -> Dictionary {
-  var words = Set<Word>()
-  for entry in unicode.split_where(text, char => is_separator(char)) {
-    if playable_word(entry) is some(word) { words.put(word) }
+  WordFile.from_entries(entries.split(text)).dictionary
+}
+
+// Every entry is either in the dictionary or counted as left out.
+spec fn WordFile.accounts_for(self, found: [Entry]) -> Bool {
+  @left_out.entry_count == found.size
+    and @left_out.count == found.count(entry => judge(entry.bytes) is :unplayable(_))
+    and every entry in found {
+      if judge(entry.bytes) is :playable(word) { @dictionary.words.has(word) }
+    }
+}
+
+fn WordFile.from_entries(found: [Entry]) -> WordFile {
+  claim result.accounts_for(found)
+
+  var words = Set<Word>(), left_out = LeftOut.none_of(found.size)
+  for entry in found {
+    match judge(entry.bytes) {
+      :playable(word) => words.put(word)
+      :unplayable(reason) => left_out.add(entry, reason)
+    }
   }
 
-  Dictionary { words }
+  WordFile { dictionary: Dictionary { words }, left_out }
 }
 
-// A byte-order mark begins a file, so where files were joined it comes between two words.
-fn is_separator(char: Char) -> Bool {
-  byte_order_mark = '\u{feff}'
-  char.is_space() or char == ',' or char == byte_order_mark
-}
+type Verdict = playable(Word) | unplayable(Reason)
 
-fn playable_word(entry: Str) -> Word? {
+fn judge(entry: [u8]) -> Verdict {
+  text = entry.utf8() else return :unplayable(:not_utf8)
+
   // Composing first makes an accent part of its letter, so that the two share a place on a ring.
-  letters = unicode.nfc(entry).char_list()
-  if not (min_letters <= letters.size <= max_letters) { return none }
-  if not letters.all(char => is_visible_letter(char)) { return none }
+  letters = unicode.nfc(text).char_list()
+  if not letters.all(char => is_visible_letter(char)) { return :unplayable(:not_all_letters) }
+  if letters.size < min_letters { return :unplayable(:too_short) }
+  if letters.size > max_letters { return :unplayable(:too_long) }
 
   // Folding first joins the few pairs that capitals alone would keep apart, such as ß and ẞ.
-  letters.map(char => unicode.upper_char(unicode.fold_char(char)))
+  :playable(letters.map(char => unicode.upper_char(unicode.fold_char(char))))
 }
 
 // A few of Unicode's letters, such as the Hangul fillers, would leave a blank on a ring.

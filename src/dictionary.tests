@@ -31,7 +31,7 @@ test "no built-in word is left out or repeated, and there are plenty of each len
 
 test "a file's byte-order mark is ignored, and bad bytes lose only their own word" {
   file = concat(["\u{feff}cat\ncaf", [0xe9], "\ndog"])
-  expect Dictionary.from_bytes(file).words.map(word => spell(word)) == ["CAT", "DOG"]
+  expect WordFile.from_bytes(file).dictionary.words.map(word => spell(word)) == ["CAT", "DOG"]
 }
 
 test "a word is left out if one of its letters wouldn't show on a ring" {
@@ -42,7 +42,7 @@ test "a word is left out if one of its letters wouldn't show on a ring" {
 
 test "two files that were joined keep the words beside the second one's byte-order mark" {
   joined = each("\u{feff}cat\ndog\n\u{feff}hen\npig\n", "\u{feff}cat\ndog\u{feff}hen\npig")
-  expect Dictionary.from_bytes(joined.bytes).words.map(word => spell(word)).join(" ")
+  expect WordFile.from_bytes(joined.bytes).dictionary.words.map(word => spell(word)).join(" ")
     == "CAT DOG HEN PIG"
 }
 
@@ -55,7 +55,8 @@ fn each_saved(words: [Str]) -> List<u8> {
 
 test "a file that's joined from two has the words of both, however they were saved" {
   joined = concat([each_saved(["cat", "été"]), each_saved(["hen", "cat", "кот"])])
-  expect Dictionary.from_bytes(joined).words.map(word => spell(word)).join(" ") == "CAT ÉTÉ HEN КОТ"
+  expect WordFile.from_bytes(joined).dictionary.words.map(word => spell(word)).join(" ")
+    == "CAT ÉTÉ HEN КОТ"
 }
 
 test "a sharp s is one letter, in either case" { expect parsed("straße STRAẞE") == "STRAßE" }

@@ -6,8 +6,9 @@ import io
 import screen_io { ScreenIo }
 import terminal
 import extra/term_ui as ui
-import ./dictionary { Dictionary, SavedAsUtf16, max_letters, min_letters }
+import ./dictionary { Dictionary, SavedAsUtf16, WordFile, max_letters, min_letters }
 import ./game { Game }
+import ./left_out { LeftOut }
 import ./view
 import ./wheel
 
@@ -35,15 +36,19 @@ fn run_on_screen(edit app: view.App) -> ui.Ending {
   ending
 }
 
-fn load_words(file: cli.File?) -> Dictionary {
-  path = file?.path() else return Dictionary.built_in()
-  Dictionary.from_bytes(io.read(path))
+fn load_words(file: cli.File?) -> WordFile {
+  path = file?.path()
+    else return WordFile { dictionary: Dictionary.built_in(), left_out: LeftOut.none_of(0) }
+
+  WordFile.from_bytes(io.read(path))
 }
 
-fn refuse_words() -> u8 {
+fn refuse_words(left_out: LeftOut) -> u8 {
   lengths: LogLine = "of the same length, from {min_letters} to {max_letters} letters"
   needed: LogLine = "two or more {lengths}, that make nonsense when they're mixed"
-  io.report(1, "rings: can't make a puzzle from those words. It needs {needed}.")
+  Log.line("rings: can't make a puzzle from those words. It needs {needed}.")
+  left_out.report()
+  1
 }
 
 fn refuse_input() -> u8 {
@@ -53,23 +58,26 @@ fn refuse_input() -> u8 {
 
 fn main() -> u8 {
   options = cli.read<Options>("rings") catch e { return cli.report(e) }
-  words = load_words(options.words) catch e {
+  WordFile { dictionary: words, left_out } = load_words(options.words) catch e {
     return match e {
       io.Error(reason) => io.report(1, "rings: can't read {reason}")
       SavedAsUtf16(_) => io.report(1, "rings: the word file is UTF-16, and must be saved as UTF-8.")
     }
   }
 
-  current = Game.new(words, Random.below(Int.max_value())) else return refuse_words()
+  current = Game.new(words, Random.below(Int.max_value())) else return refuse_words(left_out)
   if not Terminal.is_terminal(:input) { return refuse_input() }
 
-  var app = view.App.new(current)
+  var app = view.App.new(current, left_out.notice())
   ending = run_on_screen(edit app) catch e {
     return io.report(1, "rings: can't use the terminal: {e}")
   }
 
   match ending {
-    :quit => 0
+    :quit => {
+      left_out.report()
+      0
+    }
     :interrupted => 130  // as a shell reports Ctrl-C
   }
 }

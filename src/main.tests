@@ -273,3 +273,13 @@ test "every entry is counted, and is listed if it can't be played" (drawn: List<
   more: List<Text> = if listed.size > 20 { ["rings: left out {listed.size - 20} more"] } else { [] }
   expect Log.lines == listed.first_items(20) + more
 }
+
+test "exactly 20 entries are listed with no count of more, and 21 with one" {
+  count = each(20, 21)
+  expect play("bird fish frog goat" + " ox".repeat(count), "") == 0 and Log.lines.size == count
+  expect Log.lines.has("rings: left out 1 more") == (count == 21)
+}
+
+test "Ctrl-C lists nothing" {
+  expect play(spelling_list, "\x03") == 130 and Log.lines.is_empty()
+}

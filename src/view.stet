@@ -15,9 +15,16 @@ const key_help = "↑↓ ring   ←→ turn   h hint   n new puzzle   +/- level 
 const faint = Style { dim: true }
 const success = Style { color: :green, bold: true }
 
-pub type App { current: Game, spin: Spin? = none }
+pub type App {
+  current: Game,
+  // This takes the place of the usual message until a key is used.
+  opening_message: Text?,
+  spin: Spin? = none,
+}
 
-pub fn App.new(take current: Game) -> App { App { current } }
+pub fn App.new(take current: Game, take opening_message: Text? = none) -> App {
+  App { current, opening_message }
+}
 
 fn App.turned(edit self, turn: Turn?) {
   if turn is some(made) { @spin = Spin { turn: made } }
@@ -31,7 +38,7 @@ fn App.deal(edit self, level: Int) {
 // This runs again after every key or timer, so change the state only inside a handler, such as
 // `if ui.is_pressed(…)` or `if ui.every(…)`.
 pub fn show(edit app: App, look: Look) {
-  draw(app.current, look, app.spin)
+  draw(app.current, app.opening_message else usual_message(app.current), look, app.spin)
   handle_keys(edit app)
   if app.spin is some(spin) and ui.every("spin", frame_time) {
     app.spin = if spin.frames_left > 1 {
@@ -43,11 +50,11 @@ pub fn show(edit app: App, look: Look) {
 }
 
 // A small window gives its room to the list of spokes and the message before anything else.
-fn draw(current: Game, look: Look, spin: Spin?) {
+fn draw(current: Game, message: Str, look: Look, spin: Spin?) {
   round = current.round
   ui.with_size((columns, rows) => {
     // The goal is the longest message. Keeping room for it stops the wheel from jumping.
-    message_rows = max(wrapped_rows(goal, columns), wrapped_rows(message(current), columns))
+    message_rows = max(wrapped_rows(goal, columns), wrapped_rows(message, columns))
     is_narrow = columns < sidebar_columns + wheel.notice_columns
     notice_rows = if is_narrow { wheel.notice.size } else { 0 }
     spare_rows = rows - notice_rows - round.puzzle.spoke_count() - message_rows
@@ -72,7 +79,7 @@ fn draw(current: Game, look: Look, spin: Spin?) {
 
     style = if current.is_won() { success } else { Style {} }
     ui.column(height: :fixed(message_rows), () => {
-      ui.text(message(current), style: style, align: :center)
+      ui.text(message, style: style, align: :center)
     })
 
     if spare_rows >= wrapped_rows(key_help, columns) {
@@ -84,24 +91,33 @@ fn draw(current: Game, look: Look, spin: Spin?) {
 fn wrapped_rows(text: Str, columns: Size) -> Size { tui.wrap([Run { text }], columns).size }
 
 fn handle_keys(edit app: App) {
-  if ui.is_pressed(:up) { app.current.select_outer() }
-  if ui.is_pressed(:down) { app.current.select_inner() }
-  if ui.is_pressed(:right) { app.turned(app.current.turn(:clockwise)) }
-  if ui.is_pressed(:left) { app.turned(app.current.turn(:counterclockwise)) }
-  if is_typed("hH?") { app.turned(app.current.take_hint()) }
+  if app.is_pressed(:up) { app.current.select_outer() }
+  if app.is_pressed(:down) { app.current.select_inner() }
+  if app.is_pressed(:right) { app.turned(app.current.turn(:clockwise)) }
+  if app.is_pressed(:left) { app.turned(app.current.turn(:counterclockwise)) }
+  if app.is_typed("hH?") { app.turned(app.current.take_hint()) }
 
   (level, is_last) = (app.current.level, app.current.is_last_level())
-  if is_typed("nN") { app.deal(level) }
-  if not is_last and is_typed("+=") { app.deal(level + 1) }
-  if level > 0 and is_typed("-") { app.deal(level - 1) }
-  if app.current.is_won() and ui.is_pressed(:enter) {
+  if app.is_typed("nN") { app.deal(level) }
+  if app.is_typed("+=") and not is_last { app.deal(level + 1) }
+  if app.is_typed("-") and level > 0 { app.deal(level - 1) }
+  if app.current.is_won() and app.is_pressed(:enter) {
     app.deal(if is_last { level } else { level + 1 })
   }
 
-  if is_typed("qQ") { ui.quit() }
+  if app.is_typed("qQ") { ui.quit() }
 }
 
-fn is_typed(keys: Str) -> Bool { keys.char_list().any(key => ui.is_pressed(:char(key))) }
+// Every key that the game uses comes through here, and takes the opening message away.
+fn App.is_pressed(edit self, key: tui.Key) -> Bool {
+  is_pressed = ui.is_pressed(key)
+  if is_pressed { @opening_message = none }
+  is_pressed
+}
+
+fn App.is_typed(edit self, keys: Str) -> Bool {
+  keys.char_list().any(key => @is_pressed(:char(key)))
+}
 
 fn sidebar(current: Game) {
   round = current.round
@@ -151,7 +167,7 @@ fn arrow(spoke: Int, spokes: Int) -> Text {
   arrows[(2 * spoke * arrows.size + spokes) / (2 * spokes)]
 }
 
-fn message(current: Game) -> Text {
+fn usual_message(current: Game) -> Text {
   round = current.round
   if current.is_won() {
     next = if current.is_last_level() { "another puzzle" } else { "the next level" }

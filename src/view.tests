@@ -342,3 +342,19 @@ test "the list stays where it is when the message changes" {
 
   expect places.size == 1 and not places.has(none)
 }
+
+test "the opening message stays until a key that the game uses, and doesn't come back" {
+  opening = "Left out 3 of 7 entries. They're listed when you quit."
+  var usual = Player.new(), player = Player.new()
+  player.app.opening_message = opening
+  player.press("x \r")
+  player.wait()
+  player.session.resize((30, 24))
+  expect unwrapped(player.frame()).contains(opening)
+  player.session.resize((80, 24))
+  expect player.message() == opening
+
+  for key in [each(up, down, left, right, "h", "H", "?", "n", "N", "+", "=", "-"), "n"] {
+    expect player.press(key) == usual.press(key)
+  }
+}
