@@ -56,6 +56,17 @@ fn main() {
   :started(usual) = exec.start(program, options) else panic("it didn't start")
   play(usual, [("\x1b[A\x1b[C", "Turns 1"), ("hhhhhh", "★"), ("\r", "Level 2 of 12")])
 
+  piped = exec.run(
+    "{program} /dev/stdin",
+    exec.Start { input_permit: exec.any_input() },
+    timeout: 10s,
+    input: "cat dog hen pig",
+  )
+
+  if piped.code() != 1 or not piped.error.contains("so it must be a terminal") {
+    panic("it didn't refuse piped words, but said {piped.error.utf8_lossy()}")
+  }
+
   io.save("words.txt", huge_word_list())
   :started(huge) = exec.start("{program} words.txt", options) else panic("it didn't start")
   play(huge, [("+".repeat(14), "Level 15 of 15"), ("h".repeat(32), "Words 8 of 8")])
