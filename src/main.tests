@@ -128,7 +128,7 @@ test "a file is called UTF-16 exactly when it begins with one of the marks" (res
 
   // Text in UTF-16 can have bytes that look like words, and a mark's bytes can turn up later on.
   Env.arguments = ["words.txt"]
-  Fs.files["words.txt"] = concat([start, [0xff, 0xfe, 0xff], rest, " bird fish"])
+  Fs.files["words.txt"] = concat([start, [0xff, 0xfe, 0xff], rest, " bird fish frog goat"])
   Stdin.after(1s, "q")
   is_utf16 = start == [0xff, 0xfe] or start == [0xfe, 0xff]
   expect main() == if is_utf16 { 1 } else { 0 }
