@@ -13,15 +13,24 @@
 7. What I'm told is true: a hint names the turn that it made, and no win takes fewer turns than par.
 8. With the built-in words, no turning of the rings spells a word of the rude list on a spoke.
 9. Every entry of my file is either in the dictionary or counted as left out.
+10. I come back to exactly the progress that I left, and a level's stars never go down.
+11. Undo exactly reverses a turn, and no use of undo, restart or quitting gets more than one star
+    for a puzzle that had a hint.
+12. Whatever a save holds, the puzzle that I get from it keeps every rule of a dealt one, and its par
+    and hints are true.
 
 ## Other rules
 - The rings lock at a win, so that a held key can't run past it.
 - While a ring slides into place, the wheel lights no spoke. The list is up to date at once.
 - "Perfect!" is for a win in par with no hints.
 - A hint selects the ring that it turns, and counts as a turn. Hints don't hold back the next level.
-- The selection and the levels stop at their ends. Enter after a win at the last level deals
-  another.
-- H, N and Q work as capitals too, ? is a hint, and = is +.
+- The selection and the levels stop at their ends, so + and - deal nothing there, even after a win.
+  Enter after a win at the last level deals another.
+- u selects the ring that it turns back, and slides it. It does nothing after a win. r selects the
+  innermost ring, as a deal does. Both clear a hint's message, and neither lowers Hints.
+- While Turns is above 0 and the puzzle isn't won, n only asks for a second n. Any other key that
+  the game uses cancels that, and so does quitting.
+- H, N, Q, R and U work as capitals too, ? is a hint, and = is +.
 - Where no all-nonsense start is found, as with just CAT, BAT, HAT and DOG, the puzzle is dealt
   unsolved with as few lit spokes as were found, subject to the rule on rude starts.
 - With a word file, a rude start is worse than any number of lit spokes, or a win that's one turn
@@ -34,6 +43,7 @@
   They're ordered by the number of ways to set the rings.
 - A level may be left out when nearly all its scrambles are solved: it is if 500 in a row were. If
   that happens at a later deal, the level's last puzzle is dealt again.
+- A puzzle that's dealt again for either of those reasons keeps its Hints, as it does after r.
 - A word file that can't be read, or that leaves no level, is refused with exit code 1. So is one
   that begins with a UTF-16 byte-order mark, by saying that it must be saved as UTF-8.
 - A ring holds one character, and case ignores the language.
@@ -51,8 +61,23 @@
   an invisible one as `\u{1b}`. Lines end at LF or CR LF.
 - If the game could start but standard input isn't a terminal, it says that the keys come from there
   and that words belong in a file, and exits with 1.
-- With fewer than 256 colors, or with NO_COLOR, the rings are dotted lines.
+- With fewer than 256 colors, or with NO_COLOR, the rings are lines, and no two neighbors look
+  alike.
+- A level or upright beam has straight edges. It only narrows beside the hub, so that beams never
+  merge.
 - A window that's too small for the wheel says so, and the game can go on in the list of spokes.
-  The title, the counts and the help on the keys give way to the list. If the whole list still
-  doesn't fit, the screen only asks for more room.
-- Nothing is saved between runs.
+  The stars, the title, the counts and the help on the keys give way to the list. If the whole list
+  still doesn't fit, the screen only asks for more room. A blank column is left beside the list.
+- A hint's message is part of a puzzle as I left it, so it comes back with its level, even in the
+  next run.
+- A word list keeps the levels of its first save, even if it's one whose levels depend on luck.
+- A file that has just the built-in words is a word list, with progress of its own.
+- A save is damaged unless play could have led to it. Its puzzles must have distinct words of the
+  list, be of the list's levels, start unsolved and keep rule 8. How well they're scrambled isn't
+  judged, since the dealer only does its best there.
+- Each damaged save gets a name of its own. One that can't be set aside, or that can't be read, is
+  never written over. Only the game that may save sets one aside.
+- A message about saving has its own line above the usual one, until any key at all.
+- A save that fails during play is said once, and is tried again at each change and at the end. If
+  the last save is the first to fail, that's said on standard error, and the exit code is as usual.
+- The game makes its own folder, but never a missing home directory.
