@@ -10,42 +10,42 @@ test "there's no game without a puzzle" {
 
 test "a level that can't be scrambled is left out" {
   game = Game.new(Dictionary.parse("cat bat hat bird fish"), 1) else panic("nothing was dealt")
-  expect game.level_count() == 1 and game.round.puzzle.ring_count() == 4
+  expect game.level_count() == 1 and game.round().puzzle.ring_count() == 4
 }
 
 test "the selection stops at the innermost ring and at the outermost" {
   var game = new_game(1)
   game.select_inner()
-  expect game.round.selected == 0
+  expect game.round().selected == 0
   for _ in 0..5 { game.select_outer() }
-  expect game.round.selected == 2
+  expect game.round().selected == 2
 }
 
 test "hints alone win every level in par, and then the rings lock" {
   var game = new_game(2)
   for level in 0..game.level_count() {
     game.deal(level)
-    for left in reverse 0..game.round.par {
+    for left in reverse 0..game.round().par {
       expect not game.is_won()
       game.take_hint()
-      expect game.round.last_hint?.turns_left == left
+      expect game.round().last_hint?.turns_left == left
     }
 
     game.turn(:clockwise)
     game.take_hint()
     expect game.is_won()
-    expect game.round.turns == game.round.par and game.round.hints == game.round.par
+    expect game.round().turns() == game.round().par and game.round().hints == game.round().par
   }
 }
 
 test "a new deal has new words, and starts its counts again" {
   var game = new_game(3)
-  first_words = game.round.puzzle.words
+  first_words = game.round().puzzle.words
   game.select_outer()
   game.take_hint()
   game.deal(0)
-  expect game.round.puzzle.words != first_words
-  expect game.round.turns == 0 and game.round.hints == 0 and game.round.last_hint is none
+  expect game.round().puzzle.words != first_words
+  expect game.round().turns() == 0 and game.round().hints == 0 and game.round().last_hint is none
 }
 
 type Move = outer | inner | turn(Direction) | hint
@@ -76,9 +76,9 @@ test "words that weren't planned light up and win, in the first deal and in late
   var game = Game.new(words, 1) else panic("nothing was dealt")
   var unplanned_wins = 0
   for _ in 0..20 {
-    expect game.round.puzzle.dictionary.words == words.words
+    expect game.round().puzzle.dictionary.words == words.words
     while not game.is_won() { game.take_hint() }
-    puzzle = game.round.puzzle
+    puzzle = game.round().puzzle
     expect puzzle.lit_count() == 4
     if any spoke in 0..4 { not puzzle.words.has(puzzle.reading(spoke)) } { unplanned_wins += 1 }
     game.deal(0)
@@ -94,12 +94,12 @@ test "if the dealer is unlucky, the level's last puzzle is dealt again as it beg
     Game.new(Dictionary.parse("DOG " + rhymes.join(" ")), 1) else panic("nothing was dealt")
   var repeats = 0
   for _ in 0..15 {
-    last = game.round.puzzle
+    last = game.round().puzzle
     while not game.is_won() { game.take_hint() }
     game.deal(0)
-    expect not game.is_won() and game.round.turns == 0
-    if game.round.puzzle.words == last.words {
-      expect game.round.puzzle.position == last.position
+    expect not game.is_won() and game.round().turns() == 0
+    if game.round().puzzle.words == last.words {
+      expect game.round().puzzle.position == last.position
       repeats += 1
     }
   }
@@ -114,7 +114,7 @@ test "once a level has had a start that isn't rude, it never gets one that is" {
   var game = Game.new(words, 1) else panic("nothing was dealt")
   var was_polite = false
   for _ in 0..30 {
-    is_polite = not readings(game.round.puzzle).contains("TIT")
+    is_polite = not readings(game.round().puzzle).contains("TIT")
     expect is_polite or not was_polite
     was_polite = is_polite
     game.deal(0)

@@ -2,8 +2,9 @@
 import unicode
 import extra/term_ui as ui
 import extra/tui { Run, Style }
-import ./game { Game, Round }
+import ./game { Game }
 import ./puzzle { Turn }
+import ./round { Round }
 import ./wheel { Look, Spin }
 
 const frame_time = 25ms
@@ -51,7 +52,7 @@ pub fn show(edit app: App, look: Look) {
 
 // A small window gives its room to the list of spokes and the message before anything else.
 fn draw(current: Game, message: Str, look: Look, spin: Spin?) {
-  round = current.round
+  round = current.round()
   ui.with_size((columns, rows) => {
     // The goal is the longest message. Keeping room for it stops the wheel from jumping.
     message_rows = max(wrapped_rows(goal, columns), wrapped_rows(message, columns))
@@ -120,7 +121,7 @@ fn App.is_typed(edit self, keys: Str) -> Bool {
 }
 
 fn sidebar(current: Game) {
-  round = current.round
+  round = current.round()
   spokes = round.puzzle.spoke_count()
   ui.with_size(width: :fixed(sidebar_columns), (_, rows) => {
     // The less that a line matters, the more spare rows it needs before it's shown.
@@ -139,7 +140,7 @@ fn sidebar(current: Game) {
 
     if spare_rows >= 6 { ui.label("") }
     if spare_rows >= 4 { ui.label("Words {round.puzzle.lit_count()} of {spokes}") }
-    if spare_rows >= 1 { ui.label("Turns {round.turns}, par {round.par}") }
+    if spare_rows >= 1 { ui.label("Turns {round.turns()}, par {round.par}") }
     if spare_rows >= 3 { ui.label("Hints {round.hints}") }
     ui.spacer()
   })
@@ -168,7 +169,7 @@ fn arrow(spoke: Int, spokes: Int) -> Text {
 }
 
 fn usual_message(current: Game) -> Text {
-  round = current.round
+  round = current.round()
   if current.is_won() {
     next = if current.is_last_level() { "another puzzle" } else { "the next level" }
     return "{praise(round)} Press Enter for {next}."
@@ -187,10 +188,10 @@ fn usual_message(current: Game) -> Text {
 }
 
 fn praise(round: Round) -> Text {
-  turns = round.turns.with_noun("turn", "turns")
+  turns = round.turns().with_noun("turn", "turns")
   if round.hints > 0 {
     return "Solved in {turns}, with {round.hints.with_noun("hint", "hints")}."
   }
 
-  if round.turns == round.par { "Perfect! Solved in just {turns}." } else { "Solved in {turns}!" }
+  if round.turns() == round.par { "Perfect! Solved in just {turns}." } else { "Solved in {turns}!" }
 }

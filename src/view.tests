@@ -27,7 +27,7 @@ fn Player.frame(edit self) -> tui.Frame {
   @session.render((edit provider) => with ui.View = edit provider { show(edit @app, :bands) })
 }
 
-fn Player.round(self) -> Round { @app.current.round }
+fn Player.round(self) -> Round { @app.current.round() }
 
 // Waits for a spinning ring to land, and returns the screen.
 fn Player.wait(edit self) -> ignorable Text {

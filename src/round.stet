@@ -1,0 +1,82 @@
+// One puzzle, from its deal to its win.
+import ./puzzle { Direction, Puzzle, Turn }
+import ./solver
+
+// A turn that a hint made, and how far from a win it left the rings.
+pub data Hint { turn: Turn, turns_left: Int }
+
+pub type Round {
+  pub readonly dealt: Puzzle,
+  // The same puzzle, as its rings stand now.
+  pub readonly puzzle: Puzzle,
+  // The fewest turns that could have won it.
+  pub readonly par: Int,
+  pub readonly selected: Size = 0,
+  // The turns since the deal, including those that hints made.
+  pub readonly history: List<Turn> = [],
+  pub readonly hints: Int = 0,
+  // This is none once the player has turned a ring.
+  pub readonly last_hint: Hint? = none,
+}
+  claim not @dealt.wins_at(@dealt.position)
+  claim identical(@puzzle.dictionary, @dealt.dictionary) and @puzzle.words == @dealt.words
+  claim @selected < @puzzle.ring_count()
+
+  // Par can be reached from the deal, and no way of playing beats it.
+  claim solver.is_from_winning(@dealt, @par)
+  claim if @history.is_empty() { solver.is_from_winning(@puzzle, @par) }
+  claim solver.needs_at_least(@puzzle, @par - @history.size)
+  claim 0 <= @hints <= @history.size
+
+  // What a hint says about the nearest win is true for as long as it's shown.
+  claim if @last_hint is some(hint) { solver.is_from_winning(@puzzle, hint.turns_left) }
+
+pub fn Round.new(take dealt: Puzzle) -> Round {
+  proved require not dealt.wins_at(dealt.position)
+
+  Round { par: solver.nearest_win(dealt).turns, puzzle: dealt, dealt }
+}
+
+pub fn Round.turns(self) -> Size { @history.size }
+
+pub fn Round.is_won(self) -> Bool {
+  claim result == @puzzle.wins_at(@puzzle.position)
+  claim if result { @turns() >= @par }
+
+  proof solver.a_win_needs_no_turns(@puzzle, @par - @turns())
+  @puzzle.is_solved()
+}
+
+pub spec fn Round.is_but_for_selection(self, other: Round) -> Bool {
+  identical(self, Round { ..other, selected: @selected })
+}
+
+pub fn Round.select(edit self, ring: Size) {
+  require ring < @puzzle.ring_count()
+
+  @selected = ring
+}
+
+// Turns the selected ring. The rings lock at a win, so that a held key can't run past it, and
+// then this returns none.
+pub fn Round.turn(edit self, direction: Direction) -> ignorable Turn? {
+  if @is_won() { return none }
+  turn = Turn { ring: @selected, direction }
+  proof solver.a_turn_gains_at_most_one(@puzzle, @puzzle.turned(turn), turn, @par - @turns())
+  @puzzle.turn(turn)
+  @history.push(turn)
+  @last_hint = none
+  turn
+}
+
+// Selects a ring and turns it one notch toward the nearest win. Returns none after a win.
+pub fn Round.take_hint(edit self) -> ignorable Turn? {
+  turn = try solver.hint(@puzzle)
+  proof solver.a_turn_gains_at_most_one(@puzzle, @puzzle.turned(turn), turn, @par - @turns())
+  @puzzle.turn(turn)
+  @selected = turn.ring
+  @history.push(turn)
+  @hints += 1
+  @last_hint = Hint { turn, turns_left: solver.nearest_win(@puzzle).turns }
+  turn
+}
