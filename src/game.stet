@@ -64,13 +64,14 @@ pub fn Game.deal(edit self, level: Int) {
   claim rude.count_showing(@round().puzzle) <= rude.count_showing((old @rounds)[level].dealt)
 
   // With an odd word file the dealer can be unlucky, and then the level's last deal is used again.
+  // It's the same puzzle, so it keeps its hints.
   last = @rounds[level].dealt
   shape = Level { rings: last.ring_count(), spokes: last.spoke_count() }
   if dealer.deal(@dictionary, shape, edit @rng) is some(puzzle)
       and rude.count_showing(puzzle) <= rude.count_showing(last) {
     @rounds[level] = Round.new(puzzle)
   } else {
-    @rounds[level] = Round.new(copy last)
+    @rounds[level].restart()
   }
 
   @level = level
@@ -141,4 +142,34 @@ pub fn Game.take_hint(edit self) -> ignorable Turn? {
   }
 
   @rounds[@level].take_hint()
+}
+
+// Takes back the last turn. Returns the turn that does so, or none if nothing changes.
+pub fn Game.undo(edit self) -> ignorable Turn? {
+  claim if (old self).is_won() or (old @round()).history.is_empty() {
+    result is none and identical(self, old self)
+  } else {
+    result is some(back)
+      and (old @round()).history == @round().history + [back.reversed()]
+      and is_after_turn((old @round()).puzzle, @round().puzzle, back)
+      and @round().selected == back.ring
+      and @round().last_hint is none
+  }
+
+  claim @level == old @level
+    and @round().par == (old @round()).par
+    and @round().hints == (old @round()).hints
+
+  @rounds[@level].undo()
+}
+
+// Puts the rings back as they were dealt, even after a win.
+pub fn Game.restart(edit self) {
+  claim identical(@round().puzzle, (old @round()).dealt) and @round().history.is_empty()
+  claim @round().last_hint is none
+  claim @level == old @level
+    and @round().par == (old @round()).par
+    and @round().hints == (old @round()).hints
+
+  @rounds[@level].restart()
 }

@@ -48,7 +48,7 @@ test "a new deal has new words, and starts its counts again" {
   expect game.round().turns() == 0 and game.round().hints == 0 and game.round().last_hint is none
 }
 
-type Move = outer | inner | turn(Direction) | hint
+type Move = outer | inner | turn(Direction) | hint | undo | restart
 
 test "hints finish the puzzle from wherever the player has left it" (seed: Int, moves: List<Move>) {
   words = Dictionary.parse("bird fish frog goat wolf duck")
@@ -60,6 +60,8 @@ test "hints finish the puzzle from wherever the player has left it" (seed: Int, 
       :inner => game.select_inner()
       :turn(direction) => game.turn(direction)
       :hint => game.take_hint()
+      :undo => game.undo()
+      :restart => game.restart()
     }
   }
 
@@ -94,12 +96,13 @@ test "if the dealer is unlucky, the level's last puzzle is dealt again as it beg
     Game.new(Dictionary.parse("DOG " + rhymes.join(" ")), 1) else panic("nothing was dealt")
   var repeats = 0
   for _ in 0..15 {
-    last = game.round().puzzle
+    last = game.round().dealt
     while not game.is_won() { game.take_hint() }
+    hints = game.round().hints
     game.deal(0)
     expect not game.is_won() and game.round().turns() == 0
     if game.round().puzzle.words == last.words {
-      expect game.round().puzzle.position == last.position
+      expect game.round().puzzle.position == last.position and game.round().hints == hints
       repeats += 1
     }
   }

@@ -9,7 +9,8 @@ pub data Model {
   words: Set<List<Char>>,
   letters: Letters,
   selected: Int = 0,
-  turns: Int = 0,
+  // For each turn, the letters as they were before it, and the ring that it turned.
+  past: List<(Letters, Int)> = [],
   hints: Int = 0,
 }
 
@@ -19,8 +20,21 @@ pub fn Model.is_won(self) -> Bool { @word_count() == @letters.size }
 
 pub fn Model.turn(edit self, is_clockwise: Bool) {
   if @is_won() { return }
+  @past.push((@letters, @selected))
   @letters = turned(@letters, @selected, is_clockwise)
-  @turns += 1
+}
+
+pub fn Model.undo(edit self) {
+  if @is_won() { return }
+  (letters, ring) = @past.pop() else return
+  @letters = letters
+  @selected = ring
+}
+
+pub fn Model.restart(edit self) {
+  if @past.first() is some((dealt, _)) { @letters = dealt }
+  @past = []
+  @selected = 0
 }
 
 pub fn turned(letters: Letters, ring: Int, is_clockwise: Bool) -> Letters {

@@ -20,6 +20,8 @@ table Key | bytes: Str {
   right   | "\x1b[C"
   left    | "\x1b[D"
   hint    | "h"
+  undo    | "u"
+  restart | "r"
   new     | "n"
   harder  | "+"
   easier  | "-"
@@ -57,6 +59,8 @@ fn Sitting.press(edit self, key: Key) {
     :right => @model.turn(is_clockwise: true)
     :left => @model.turn(is_clockwise: false)
     :hint => if not @model.is_won() { @expect_hint() }
+    :undo => @model.undo()
+    :restart => @model.restart()
     :new => @expect_deal(@level)
     :harder => if @level < last_level { @expect_deal(@level + 1) }
     :easier => if @level > 0 { @expect_deal(@level - 1) }
@@ -119,7 +123,7 @@ fn Sitting.expect_screen(edit self) {
   for count in [
     "Level {@level + 1} of {shapes.size}",
     "Words {@model.word_count()} of {@model.letters.size}",
-    "Turns {@model.turns}, par {@par}",
+    "Turns {@model.past.size}, par {@par}",
     "Hints {@model.hints}",
   ] {
     expect text.lines().any(line => line.trim_end().ends_with(count))
@@ -138,11 +142,13 @@ test "the screen follows the rules, whatever keys are pressed" (seed: Int, keys:
 test "the screen follows the rules at every level, up to a win and after it" {
   set_time_limit(120s)
   var sitting = Sitting.new(each(1, 2)), rng = random.new(1)
-  moves: List<Key> = [:up, :up, :down, :right, :left, :hint]
+  moves: List<Key> = [:up, :up, :down, :right, :left, :hint, :undo]
   for _ in 0..=shapes.size {
     for _ in 0..6 { sitting.press(moves[rng.below(moves.size)]) }
     while not sitting.model.is_won() { sitting.press(:hint) }
     for key in moves { sitting.press(key) }
+    sitting.press(:restart)
+    while not sitting.model.is_won() { sitting.press(:hint) }
     sitting.press(:enter)
   }
 }

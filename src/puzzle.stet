@@ -17,6 +17,10 @@ pub table Direction | step: Int | label: Str {
 // One ring, moved by one notch.
 pub data Turn { ring: Size, direction: Direction }
 
+pub fn Turn.reversed(self) -> Turn {
+  Turn { ..self, direction: if @direction is :clockwise { :counterclockwise } else { :clockwise } }
+}
+
 pub type Puzzle {
   pub readonly dictionary: Frozen<Dictionary>,
   // The planned words, one for each spoke. Ring n carries the nth letter of each.

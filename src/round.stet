@@ -14,6 +14,7 @@ pub type Round {
   pub readonly selected: Size = 0,
   // The turns since the deal, including those that hints made.
   pub readonly history: List<Turn> = [],
+  // These stay with the puzzle, even if their turns are taken back.
   pub readonly hints: Int = 0,
   // This is none once the player has turned a ring.
   pub readonly last_hint: Hint? = none,
@@ -22,14 +23,34 @@ pub type Round {
   claim identical(@puzzle.dictionary, @dealt.dictionary) and @puzzle.words == @dealt.words
   claim @selected < @puzzle.ring_count()
 
+  // The rings stand where those turns bring them from the deal.
+  claim every turn in @history { turn.ring < @dealt.position.size }
+  claim @puzzle.position == position_after(@dealt, @history)
+
   // Par can be reached from the deal, and no way of playing beats it.
   claim solver.is_from_winning(@dealt, @par)
   claim if @history.is_empty() { solver.is_from_winning(@puzzle, @par) }
   claim solver.needs_at_least(@puzzle, @par - @history.size)
-  claim 0 <= @hints <= @history.size
+
+  // Nothing makes a puzzle forget a hint.
+  claim @hints >= 0
+  claim every method { identical(@dealt, old @dealt) and @hints >= old @hints }
 
   // What a hint says about the nearest win is true for as long as it's shown.
   claim if @last_hint is some(hint) { solver.is_from_winning(@puzzle, hint.turns_left) }
+
+pub spec fn position_after(dealt: Puzzle, turns: [Turn]) -> [Int] {
+  require every turn in turns { turn.ring < dealt.position.size }
+  claim result.size == dealt.position.size
+  claim every offset in result { 0 <= offset < dealt.words.size }
+
+  last = turns.last() else return dealt.position
+  before = position_after(dealt, turns[..turns.size - 1])
+  before.with_item_at(
+    last.ring,
+    (before[last.ring] + last.direction.step).floor_mod(dealt.words.size),
+  )
+}
 
 pub fn Round.new(take dealt: Puzzle) -> Round {
   proved require not dealt.wins_at(dealt.position)
@@ -79,4 +100,21 @@ pub fn Round.take_hint(edit self) -> ignorable Turn? {
   @hints += 1
   @last_hint = Hint { turn, turns_left: solver.nearest_win(@puzzle).turns }
   turn
+}
+
+// Takes back the last turn and selects its ring. Returns the turn that does so, if there's one.
+pub fn Round.undo(edit self) -> ignorable Turn? {
+  if @is_won() { return none }
+  back = (try @history.pop()).reversed()
+  @puzzle.turn(back)
+  @selected = back.ring
+  @last_hint = none
+  back
+}
+
+pub fn Round.restart(edit self) {
+  @puzzle = @dealt
+  @selected = 0
+  @history.clear()
+  @last_hint = none
 }

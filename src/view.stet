@@ -11,7 +11,7 @@ const frame_time = 25ms
 const sidebar_columns = 22
 const arrows: List<Text> = ["↑", "↗", "→", "↘", "↓", "↙", "←", "↖"]
 const goal = "Turn the rings until every spoke spells a word, from the center outward."
-const key_help = "↑↓ ring   ←→ turn   h hint   n new puzzle   +/- level   q quit"
+const key_help = "↑↓ ring  ←→ turn  u undo  r restart  h hint  n new puzzle  +/- level  q quit"
 
 const faint = Style { dim: true }
 const success = Style { color: :green, bold: true }
@@ -29,6 +29,11 @@ pub fn App.new(take current: Game, take opening_message: Text? = none) -> App {
 
 fn App.turned(edit self, turn: Turn?) {
   if turn is some(made) { @spin = Spin { turn: made } }
+}
+
+fn App.restart(edit self) {
+  @current.restart()
+  @spin = none
 }
 
 fn App.deal(edit self, level: Int) {
@@ -97,6 +102,8 @@ fn handle_keys(edit app: App) {
   if app.is_pressed(:right) { app.turned(app.current.turn(:clockwise)) }
   if app.is_pressed(:left) { app.turned(app.current.turn(:counterclockwise)) }
   if app.is_typed("hH?") { app.turned(app.current.take_hint()) }
+  if app.is_typed("uU") { app.turned(app.current.undo()) }
+  if app.is_typed("rR") { app.restart() }
 
   (level, is_last) = (app.current.level, app.current.is_last_level())
   if app.is_typed("nN") { app.deal(level) }

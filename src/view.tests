@@ -213,9 +213,10 @@ test "a hint is named for the way that the arrow keys turn" {
 }
 
 test "a second key does just what the first does" {
-  (first, second) = each(("h", "H"), ("h", "?"), ("n", "N"), ("+", "="))
+  (first, second) = each(("h", "H"), ("h", "?"), ("n", "N"), ("+", "="), ("u", "U"), ("r", "R"))
   var one = Player.new(), other = Player.new()
-  start = one.press("")
+  start = one.press(right)
+  other.press(right)
   screen = one.press(first)
   expect screen != start and other.press(second) == screen
 }
@@ -354,7 +355,64 @@ test "the opening message stays until a key that the game uses, and doesn't come
   player.session.resize((80, 24))
   expect player.message() == opening
 
-  for key in [each(up, down, left, right, "h", "H", "?", "n", "N", "+", "=", "-"), "n"] {
+  for key in [each(up, down, left, right, "h", "H", "?", "n", "N", "+", "=", "-", "u", "r"), "n"] {
     expect player.press(key) == usual.press(key)
   }
+}
+
+const to_last_level = "+".repeat(11)
+
+fn Player.letters(edit self) -> List<List<Char>> { read_list(@frame()).map(spoke => spoke.letters) }
+
+// The ring that the list marks, counting from 1.
+fn Player.ring(edit self) -> Int { read_list(@frame())[0].marked[0] + 1 }
+
+test "u takes back each turn and selects its ring, all the way to the deal" {
+  var player = Player.new(), earlier = List<List<List<Char>>>()
+  player.press(to_last_level)
+  for keys in [right, up + left, left] {
+    earlier.push(player.letters())
+    player.press(keys)
+  }
+
+  for (turns, ring) in [(2, 2), (1, 2), (0, 1)] {
+    expect player.press("u").contains("Turns {turns},")
+    expect player.letters() == earlier[turns] and player.ring() == ring
+  }
+
+  screen = player.wait()
+  expect player.press("u") == screen
+}
+
+test "u and r take back a hint's turn and its message, but not its count" {
+  var player = Player.new(Dictionary.parse("frog bird"))
+  dealt = player.letters()
+  expect player.press("h").contains("Hint:")
+  screen = player.press(each("u", "r"))
+  expect player.letters() == dealt and player.message() == goal
+  expect screen.contains("Turns 0, par 2") and screen.contains("Hints 1")
+}
+
+test "after a win u changes nothing, and r gives a second try with nothing to take back" {
+  var player = Player.new()
+  start = player.press("")
+  while not player.app.current.is_won() { player.play_best_turn() }
+  won = player.wait()
+  expect player.press("u") == won
+  dealt = player.press("r")
+  expect dealt == start and player.press("u") == dealt
+}
+
+test "u slides its ring back, and r stops the slide" {
+  var player = Player.new()
+  player.press(up + right + down + "u")
+  expect player.app.spin?.turn == Turn { ring: 1, direction: :counterclockwise }
+  player.press("r")
+  expect player.app.spin is none
+}
+
+test "the help names u and r, and is on one line in 80 by 24" {
+  var player = Player.new()
+  help = player.press("+".repeat(each(0..12))).lines()[23].trim()
+  expect help == key_help and help.contains("u undo") and help.contains("r restart")
 }
