@@ -18,6 +18,11 @@ pub type Game {
 }
   claim @level < @rounds.size
 
+  // A level's puzzle only changes while the player is at that level.
+  claim every method {
+    identical(@rounds, (old @rounds).with_item_at(@level, @rounds[@level]))
+  }
+
   // Every puzzle is judged by those words, and they never change.
   claim every round in @rounds { identical(round.puzzle.dictionary, @dictionary) }
   claim every method { identical(@dictionary, old @dictionary) }
@@ -75,6 +80,15 @@ pub fn Game.deal(edit self, level: Int) {
   }
 
   @level = level
+}
+
+// Goes to a level's puzzle as it was left, or to a new one if it was won.
+pub fn Game.go_to(edit self, level: Int) {
+  require 0 <= level < @level_count()
+  claim @level == level and not @is_won()
+  claim if not (old @rounds)[level].is_won() { identical(@rounds, old @rounds) }
+
+  if @rounds[level].is_won() { @deal(level) } else { @level = level }
 }
 
 spec fn only_selection_differs(before: Game, after: Game) -> Bool {

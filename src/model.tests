@@ -12,6 +12,7 @@ pub data Model {
   // For each turn, the letters as they were before it, and the ring that it turned.
   past: List<(Letters, Int)> = [],
   hints: Int = 0,
+  par: Int = 0,
 }
 
 pub fn Model.ring_count(self) -> Size { @letters[0].size }

@@ -29,7 +29,15 @@ table Key | bytes: Str {
   other   | "x"
 }
 
-type Sitting { app: App, session: ui.Session, model: Model, level: Int = 0, par: Int = 0 }
+type Sitting {
+  app: App,
+  session: ui.Session,
+  model: Model,
+  level: Int = 0,
+  // The puzzles of the levels that the player has been to, as they were left.
+  left: Map<Int, Model> = Map(),
+  is_asking: Bool = false,
+}
 
 fn Sitting.new(seed: Int) -> Sitting {
   current = Game.new(Dictionary.parse(word_list), seed) else panic("nothing was dealt")
@@ -53,6 +61,9 @@ fn Sitting.shown_letters(edit self) -> Letters { read_list(@frame()).map(spoke =
 fn Sitting.press(edit self, key: Key) {
   @session.send_keys(key.bytes)
   last_level = shapes.size - 1
+  was_asking = @is_asking
+  is_used = key is not :other and (key is not :enter or @model.is_won())
+  if is_used { @is_asking = false }
   match key {
     :up => @model.selected = min(@model.selected + 1, @model.ring_count() - 1)
     :down => @model.selected = max(@model.selected - 1, 0)
@@ -61,14 +72,25 @@ fn Sitting.press(edit self, key: Key) {
     :hint => if not @model.is_won() { @expect_hint() }
     :undo => @model.undo()
     :restart => @model.restart()
+    :new if @model.past.size > 0 and not @model.is_won() and not was_asking => @is_asking = true
     :new => @expect_deal(@level)
-    :harder => if @level < last_level { @expect_deal(@level + 1) }
-    :easier => if @level > 0 { @expect_deal(@level - 1) }
-    :enter => if @model.is_won() { @expect_deal(min(@level + 1, last_level)) }
+    :harder => if @level < last_level { @expect_level(@level + 1) }
+    :easier => if @level > 0 { @expect_level(@level - 1) }
+    :enter => if @model.is_won() { @expect_level(min(@level + 1, last_level)) }
     :other => {}
   }
 
   @expect_screen()
+}
+
+fn Sitting.expect_level(edit self, level: Int) {
+  @left[@level] = @model
+  if @left.get(level) is some(kept) and not kept.is_won() {
+    @model = kept
+    @level = level
+  } else {
+    @expect_deal(level)
+  }
 }
 
 // The model can't know what will be dealt, so it takes the letters from the screen.
@@ -76,8 +98,8 @@ fn Sitting.expect_deal(edit self, level: Int) {
   letters = @shown_letters()
   @model = Model { words: @model.words, letters }
   @level = level
-  @par = @model.fewest_turns()
-  expect (@model.ring_count(), @model.letters.size) == shapes[level] and @par > 0
+  @model.par = @model.fewest_turns()
+  expect (@model.ring_count(), @model.letters.size) == shapes[level] and @model.par > 0
 }
 
 // The model makes the turn that the hint names, and has to be one turn nearer for it.
@@ -120,10 +142,11 @@ fn Sitting.expect_screen(edit self) {
 
   text = frame.text()
   expect text.contains("★") == @model.is_won() and text.contains("Solved in") == @model.is_won()
+  expect text.contains("Press n again to give up this puzzle.") == @is_asking
   for count in [
     "Level {@level + 1} of {shapes.size}",
     "Words {@model.word_count()} of {@model.letters.size}",
-    "Turns {@model.past.size}, par {@par}",
+    "Turns {@model.past.size}, par {@model.par}",
     "Hints {@model.hints}",
   ] {
     expect text.lines().any(line => line.trim_end().ends_with(count))

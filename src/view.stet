@@ -20,6 +20,8 @@ pub type App {
   current: Game,
   // This takes the place of the usual message until a key is used.
   opening_message: Text?,
+  // n was pressed once, and a second one gives the puzzle up.
+  is_confirming: Bool = false,
   spin: Spin? = none,
 }
 
@@ -36,15 +38,31 @@ fn App.restart(edit self) {
   @spin = none
 }
 
-fn App.deal(edit self, level: Int) {
-  @current.deal(level)
+fn App.go_to(edit self, level: Int) {
+  @current.go_to(level)
   @spin = none
+}
+
+// n is beside h, so a slip mustn't throw away a puzzle that has been started.
+fn App.deal_or_ask(edit self, has_asked: Bool) {
+  if @current.round().turns() > 0 and not @current.is_won() and not has_asked {
+    @is_confirming = true
+    return
+  }
+
+  @current.deal(@current.level)
+  @spin = none
+}
+
+fn App.message(self) -> Text {
+  if @is_confirming { return "Press n again to give up this puzzle." }
+  @opening_message else usual_message(@current)
 }
 
 // This runs again after every key or timer, so change the state only inside a handler, such as
 // `if ui.is_pressed(…)` or `if ui.every(…)`.
 pub fn show(edit app: App, look: Look) {
-  draw(app.current, app.opening_message else usual_message(app.current), look, app.spin)
+  draw(app.current, app.message(), look, app.spin)
   handle_keys(edit app)
   if app.spin is some(spin) and ui.every("spin", frame_time) {
     app.spin = if spin.frames_left > 1 {
@@ -105,21 +123,24 @@ fn handle_keys(edit app: App) {
   if app.is_typed("uU") { app.turned(app.current.undo()) }
   if app.is_typed("rR") { app.restart() }
 
+  has_asked = app.is_confirming
+  if app.is_typed("nN") { app.deal_or_ask(has_asked) }
+
   (level, is_last) = (app.current.level, app.current.is_last_level())
-  if app.is_typed("nN") { app.deal(level) }
-  if app.is_typed("+=") and not is_last { app.deal(level + 1) }
-  if app.is_typed("-") and level > 0 { app.deal(level - 1) }
+  if app.is_typed("+=") and not is_last { app.go_to(level + 1) }
+  if app.is_typed("-") and level > 0 { app.go_to(level - 1) }
   if app.current.is_won() and app.is_pressed(:enter) {
-    app.deal(if is_last { level } else { level + 1 })
+    app.go_to(if is_last { level } else { level + 1 })
   }
 
   if app.is_typed("qQ") { ui.quit() }
 }
 
-// Every key that the game uses comes through here, and takes the opening message away.
+// Every key that the game uses comes through here, and takes away the opening message and the
+// question about n.
 fn App.is_pressed(edit self, key: tui.Key) -> Bool {
   is_pressed = ui.is_pressed(key)
-  if is_pressed { @opening_message = none }
+  if is_pressed { (@opening_message, @is_confirming) = (none, false) }
   is_pressed
 }
 

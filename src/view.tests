@@ -92,9 +92,9 @@ test "the star waits for the last ring to land, and then the screen is still" {
   expect player.press(right).contains("★")
 }
 
-test "a new deal stops the spin" {
+test "a new deal or another level stops the spin" {
   var player = Player.new()
-  player.press(right + "n")
+  player.press(right + each("nn", "+"))
   expect player.app.spin is none
 }
 
@@ -198,7 +198,7 @@ test "a hint is named for the way that the arrow keys turn" {
   var player = Player.new()
   var named = Set<Text>()
   for _ in 0..10 {
-    player.press("n")
+    player.press("nn")
     before = read_list(player.frame()).map(spoke => spoke.letters)
     player.press("h")
     way = player.message().words().get(4) else panic("there's no hint")
@@ -415,4 +415,61 @@ test "the help names u and r, and is on one line in 80 by 24" {
   var player = Player.new()
   help = player.press("+".repeat(each(0..12))).lines()[23].trim()
   expect help == key_help and help.contains("u undo") and help.contains("r restart")
+}
+
+test "a level's puzzle is as it was left, whichever key comes back to it" {
+  var player = Player.new()
+  player.press("++++h" + up)
+  screen = player.wait()
+  player.press(each("-" + right + "+", "+" + right + "-", "-" + "h".repeat(24) + "\r"))
+  expect player.wait() == screen and screen.contains("Hint:")
+  expect player.press("u").contains("Turns 0,")
+}
+
+test "a level that was won has a new puzzle on the way back, but - at the first deals nothing" {
+  var player = Player.new()
+  words = player.round().puzzle.words
+  expect player.press("h".repeat(24) + "-").contains("Solved in")
+  screen = player.press("+-")
+  expect screen.contains("Turns 0,") and screen.contains("Hints 0")
+  expect player.round().puzzle.words != words
+}
+
+const question = "Press n again to give up this puzzle."
+
+test "n asks before it gives up a puzzle that has been started" {
+  var player = Player.new()
+  player.press(to_last_level + each(right, "h") + down.repeat(6))
+  letters = player.letters()
+  player.press("n")
+  expect player.letters() == letters and player.message() == question
+  player.press(up)
+  expect player.ring() == 2 and player.message() != question
+  player.press("n")
+  expect player.letters() == letters and player.message() == question
+
+  // Neither of these is a key that the game uses, before a win.
+  player.press("x\r")
+  for key in ["N", "n"] {
+    words = player.round().puzzle.words
+    screen = player.press(key)
+    expect screen.contains("Turns 0,") and screen.contains("Hints 0")
+    expect player.round().puzzle.words != words and player.message() == goal
+  }
+}
+
+test "any other key that the game uses cancels the question, and does its usual job" {
+  var usual = Player.new(), player = Player.new()
+  usual.press(right)
+  player.press(right + "n")
+  for key in [each(up, down, left, right, "h", "u", "r", "+", "-"), "n"] {
+    expect player.press(key) == usual.press(key)
+  }
+}
+
+test "n deals at once after a win, or when every turn has been taken back" {
+  var player = Player.new()
+  words = player.round().puzzle.words
+  expect player.press(each("h".repeat(24), "hu", "hr") + "n").contains("Hints 0")
+  expect player.round().puzzle.words != words
 }
