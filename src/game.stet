@@ -4,7 +4,7 @@ import random { Rng }
 import ./dealer { Level }
 import ./dictionary { Dictionary }
 import ./puzzle { Direction, Turn, is_after_turn }
-import ./round { Round }
+import ./round { Round, Stars, max_stars }
 import ./rude
 import ./solver
 
@@ -13,6 +13,8 @@ pub type Game {
   pub readonly dictionary: Frozen<Dictionary>,
   // The latest puzzle at each level, from easiest to hardest.
   pub readonly rounds: List<Round>,
+  // The most stars that a win has earned at each level.
+  pub readonly best: List<Stars>,
   rng: Rng,
   pub readonly level: Size,
 }
@@ -21,6 +23,18 @@ pub type Game {
   // A level's puzzle only changes while the player is at that level.
   claim every method {
     identical(@rounds, (old @rounds).with_item_at(@level, @rounds[@level]))
+  }
+
+  // A level's stars never go down, and only go up to what the win on its rings has earned.
+  claim @best.size == @rounds.size
+  claim every at in 0..@rounds.size { @rounds[at].stars() <= @best[at] }
+  claim every method {
+    @best == (old @best).with_item_at(@level, max((old @best)[@level], @rounds[@level].stars()))
+  }
+
+  // So a puzzle that has had a hint never brings more than one.
+  claim every method {
+    if @rounds[@level].hints > 0 { @best[@level] <= max((old @best)[@level], 1) }
   }
 
   // Every puzzle is judged by those words, and they never change.
@@ -44,12 +58,14 @@ pub fn Game.new(take dictionary: Dictionary, seed: Int) -> Game? {
   }
 
   if rounds.is_empty() { return none }
-  Game { dictionary: words, rounds, rng, level: 0 }
+  Game { dictionary: words, best: List.filled(rounds.size, 0), rounds, rng, level: 0 }
 }
 
 pub fn Game.round(self) -> read Round { @rounds[@level] }
 pub fn Game.level_count(self) -> Size { @rounds.size }
 pub fn Game.is_last_level(self) -> Bool { @level == @level_count() - 1 }
+pub fn Game.total_stars(self) -> Int { @best.sum() }
+pub fn Game.possible_stars(self) -> Int { max_stars * @level_count() }
 
 pub fn Game.is_won(self) -> Bool {
   claim result == @round().puzzle.wins_at(@round().puzzle.position)
@@ -136,7 +152,9 @@ pub fn Game.turn(edit self, direction: Direction) -> ignorable Turn? {
       and @round().last_hint is none
   }
 
-  @rounds[@level].turn(direction)
+  turn = @rounds[@level].turn(direction)
+  @best[@level] = max(@best[@level], @round().stars())
+  turn
 }
 
 // Selects a ring and turns it one notch toward the nearest win. Returns none after a win.
@@ -155,7 +173,9 @@ pub fn Game.take_hint(edit self) -> ignorable Turn? {
       and @round().last_hint?.turn == made
   }
 
-  @rounds[@level].take_hint()
+  turn = @rounds[@level].take_hint()
+  @best[@level] = max(@best[@level], @round().stars())
+  turn
 }
 
 // Takes back the last turn. Returns the turn that does so, or none if nothing changes.

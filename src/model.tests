@@ -19,6 +19,15 @@ pub fn Model.ring_count(self) -> Size { @letters[0].size }
 pub fn Model.word_count(self) -> Int { @letters.count(spoke => @words.has(spoke)) }
 pub fn Model.is_won(self) -> Bool { @word_count() == @letters.size }
 
+pub fn Model.stars(self) -> Int {
+  match (@is_won(), @hints, @past.size - @par) {
+    (false, _, _) => 0
+    (true, 0, 0) => 3
+    (true, 0, _) => 2
+    else => 1
+  }
+}
+
 pub fn Model.turn(edit self, is_clockwise: Bool) {
   if @is_won() { return }
   @past.push((@letters, @selected))

@@ -5,7 +5,7 @@ import extra/tui { Frame }
 import ./dictionary { Dictionary }
 import ./game { Game }
 import ./model { Letters, Model, turned }
-import ./screen { read_list, read_wheel }
+import ./screen { has_star_in_hub, read_list, read_wheel }
 import ./view { App }
 
 // These share so many letters that lucky words and unplanned wins are common.
@@ -13,6 +13,8 @@ const word_list = "BAT CAT HAT BOG COG HOG BAG COT HOT HUT CUB BOLD COLD BAND HA
 
 // The levels that those words make, as rings and spokes.
 const shapes = [(3, 4), (3, 6), (3, 8), (4, 4), (4, 5)]
+
+const star_rows = ["☆☆☆", "★☆☆", "★★☆", "★★★"]
 
 table Key | bytes: Str {
   up      | "\x1b[A"
@@ -36,6 +38,7 @@ type Sitting {
   level: Int = 0,
   // The puzzles of the levels that the player has been to, as they were left.
   left: Map<Int, Model> = Map(),
+  best: List<Int> = List.filled(shapes.size, 0),
   is_asking: Bool = false,
 }
 
@@ -80,6 +83,7 @@ fn Sitting.press(edit self, key: Key) {
     :other => {}
   }
 
+  @best[@level] = max(@best[@level], @model.stars())
   @expect_screen()
 }
 
@@ -141,13 +145,16 @@ fn Sitting.expect_screen(edit self) {
   expect read_wheel(frame, @model.letters.size) == @model.spokes()
 
   text = frame.text()
-  expect text.contains("★") == @model.is_won() and text.contains("Solved in") == @model.is_won()
+  expect has_star_in_hub(frame) == @model.is_won() and text.contains("Solved in") == @model.is_won()
   expect text.contains("Press n again to give up this puzzle.") == @is_asking
+  expect text.contains("{star_rows[@model.stars()]} Press Enter") == @model.is_won()
   for count in [
     "Level {@level + 1} of {shapes.size}",
     "Words {@model.word_count()} of {@model.letters.size}",
     "Turns {@model.past.size}, par {@model.par}",
     "Hints {@model.hints}",
+    "Best {star_rows[@best[@level]]}",
+    "Stars {@best.sum()} of 15",
   ] {
     expect text.lines().any(line => line.trim_end().ends_with(count))
   }

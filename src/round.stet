@@ -2,6 +2,9 @@
 import ./puzzle { Direction, Puzzle, Turn }
 import ./solver
 
+pub const max_stars = 3
+pub type Stars = Int where 0 <= it <= max_stars
+
 // A turn that a hint made, and how far from a win it left the rings.
 pub data Hint { turn: Turn, turns_left: Int }
 
@@ -26,6 +29,11 @@ pub type Round {
   // The rings stand where those turns bring them from the deal.
   claim every turn in @history { turn.ring < @dealt.position.size }
   claim @puzzle.position == position_after(@dealt, @history)
+
+  // No turn was made after a win, so none that's taken back uncovers one.
+  claim every made in 0..@history.size {
+    not @dealt.wins_at(position_after(@dealt, @history[..made]))
+  }
 
   // Par can be reached from the deal, and no way of playing beats it.
   claim solver.is_from_winning(@dealt, @par)
@@ -66,6 +74,16 @@ pub fn Round.is_won(self) -> Bool {
 
   proof solver.a_win_needs_no_turns(@puzzle, @par - @turns())
   @puzzle.is_solved()
+}
+
+// What the win has earned. Until there is one, that's nothing.
+pub fn Round.stars(self) -> Stars {
+  claim (result == 0) == not @is_won()
+  claim (result == 1) == (@is_won() and @hints != 0)
+  claim (result == 3) == (@is_won() and @hints == 0 and @turns() <= @par)
+
+  if not @is_won() { return 0 }
+  if @hints > 0 { 1 } else if @turns() > @par { 2 } else { 3 }
 }
 
 pub spec fn Round.is_but_for_selection(self, other: Round) -> Bool {

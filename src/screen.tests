@@ -61,12 +61,18 @@ pub fn read_list(frame: Frame) -> List<SeenSpoke> {
   spokes
 }
 
-// The wheel, clockwise from the top. It may be drawn in bands or in dots.
-pub fn read_wheel(frame: Frame, spoke_count: Size) -> List<SeenSpoke> {
-  wheel = glyphs(frame).filter(glyph => {
+fn wheel_glyphs(frame: Frame) -> List<Glyph> {
+  glyphs(frame).filter(glyph => {
     glyph.column < frame.columns - list_columns and glyph.row < frame.rows - footer_rows
   })
+}
 
+// The list and the message have stars of their own.
+pub fn has_star_in_hub(frame: Frame) -> Bool { wheel_glyphs(frame).any(glyph => glyph.char == '★') }
+
+// The wheel, clockwise from the top. It may be drawn in bands or in dots.
+pub fn read_wheel(frame: Frame, spoke_count: Size) -> List<SeenSpoke> {
+  wheel = wheel_glyphs(frame)
   hub = wheel.first_where(glyph => glyph.char is '•' | '★') else panic("there's no hub")
   letters =
     wheel.filter(glyph => glyph.char is 'A'..='Z').sorted_by(glyph => bearing(hub, glyph).distance)

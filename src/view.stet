@@ -4,7 +4,7 @@ import extra/term_ui as ui
 import extra/tui { Run, Style }
 import ./game { Game }
 import ./puzzle { Turn }
-import ./round { Round }
+import ./round { Round, Stars, max_stars }
 import ./wheel { Look, Spin }
 
 const frame_time = 25ms
@@ -163,16 +163,23 @@ fn sidebar(current: Game) {
       ui.label("Level {current.level + 1} of {current.level_count()}")
     }
 
-    if spare_rows >= 7 { ui.label("") }
+    if spare_rows >= 9 { ui.label("") }
     for spoke in 0..spokes { ui.styled_text(spoke_line(round, spoke), wraps: false) }
 
-    if spare_rows >= 6 { ui.label("") }
+    if spare_rows >= 8 { ui.label("") }
     if spare_rows >= 4 { ui.label("Words {round.puzzle.lit_count()} of {spokes}") }
     if spare_rows >= 1 { ui.label("Turns {round.turns()}, par {round.par}") }
     if spare_rows >= 3 { ui.label("Hints {round.hints}") }
+    if spare_rows >= 7 { ui.label("Best {star_row(current.best[current.level])}") }
+    if spare_rows >= 6 {
+      ui.label("Stars {current.total_stars()} of {current.possible_stars()}")
+    }
+
     ui.spacer()
   })
 }
+
+fn star_row(stars: Stars) -> Text { "★".repeat(stars) + "☆".repeat(max_stars - stars) }
 
 // A spoke written from left to right, since half of those on the wheel run backward.
 fn spoke_line(round: Round, spoke: Int) -> List<Run> {
@@ -200,7 +207,7 @@ fn usual_message(current: Game) -> Text {
   round = current.round()
   if current.is_won() {
     next = if current.is_last_level() { "another puzzle" } else { "the next level" }
-    return "{praise(round)} Press Enter for {next}."
+    return "{praise(round)} {star_row(round.stars())} Press Enter for {next}."
   }
 
   if round.last_hint is some(hint) {
@@ -221,5 +228,5 @@ fn praise(round: Round) -> Text {
     return "Solved in {turns}, with {round.hints.with_noun("hint", "hints")}."
   }
 
-  if round.turns() == round.par { "Perfect! Solved in just {turns}." } else { "Solved in {turns}!" }
+  if round.stars() == max_stars { "Perfect! Solved in just {turns}." } else { "Solved in {turns}!" }
 }

@@ -1,7 +1,7 @@
 // A Session runs the view with no terminal.
 import ./dictionary { Dictionary, spell }
 import ./puzzle { Direction }
-import ./screen { read_list, read_wheel }
+import ./screen { has_star_in_hub, read_list, read_wheel }
 import ./solver
 
 const up = "\x1b[A"
@@ -87,9 +87,12 @@ test "a hint says what it did, until the player turns a ring" {
 
 test "the star waits for the last ring to land, and then the screen is still" {
   var player = Player.new()
-  expect not player.press("h".repeat(player.round().par)).contains("★")
-  expect player.wait().contains("★") and player.session.next_timeout() is none
-  expect player.press(right).contains("★")
+  player.press("h".repeat(player.round().par))
+  expect not has_star_in_hub(player.frame())
+  player.wait()
+  expect has_star_in_hub(player.frame()) and player.session.next_timeout() is none
+  player.press(right)
+  expect has_star_in_hub(player.frame())
 }
 
 test "a new deal or another level stops the spin" {
@@ -182,10 +185,13 @@ test "only a win in par with no hints is perfect" {
   var player = Player.new()
   par = player.round().par
   (detour, hints, praise) = each(
-    ("", 0, "Perfect! Solved in just {par} turns."),
-    (right + left, 0, "Solved in {par + 2} turns!"),
-    ("h", 1, "Solved in {par} turns, with 1 hint."),
-    (right + left + "hh", 2, "Solved in {par + 2} turns, with 2 hints."),
+    ("", 0, "Perfect! Solved in just {par} turns. ★★★"),
+    (right + left, 0, "Solved in {par + 2} turns! ★★☆"),
+    ("h", 1, "Solved in {par} turns, with 1 hint. ★☆☆"),
+    (right + left + "hh", 2, "Solved in {par + 2} turns, with 2 hints. ★☆☆"),
+    ("hu", 1, "Solved in {par} turns, with 1 hint. ★☆☆"),
+    ("hr", 1, "Solved in {par} turns, with 1 hint. ★☆☆"),
+    (right + "u" + left + "r", 0, "Perfect! Solved in just {par} turns. ★★★"),
   )
 
   player.press(detour)
@@ -326,7 +332,8 @@ test "a window that can be played in says all that a wide one does, and explains
       text = unwrapped(frame)
       expect text.contains(message) and not text.contains("…")
 
-      has_wheel = text.contains("•") or text.contains("★")
+      // A star that's alone is the hub's, since those that are earned come in a row of three.
+      has_wheel = text.contains("•") or text.replace("★☆☆", "").contains("★")
       expect has_wheel != (text.contains("Enlarge the window") and text.contains("see the rings."))
     }
   }
@@ -358,6 +365,11 @@ test "the opening message stays until a key that the game uses, and doesn't come
   for key in [each(up, down, left, right, "h", "H", "?", "n", "N", "+", "=", "-", "u", "r"), "n"] {
     expect player.press(key) == usual.press(key)
   }
+}
+
+fn Player.win(edit self) -> ignorable Text {
+  while not @app.current.is_won() { @play_best_turn() }
+  @wait()
 }
 
 const to_last_level = "+".repeat(11)
@@ -396,11 +408,11 @@ test "u and r take back a hint's turn and its message, but not its count" {
 test "after a win u changes nothing, and r gives a second try with nothing to take back" {
   var player = Player.new()
   start = player.press("")
-  while not player.app.current.is_won() { player.play_best_turn() }
-  won = player.wait()
+  won = player.win()
   expect player.press("u") == won
   dealt = player.press("r")
-  expect dealt == start and player.press("u") == dealt
+  expect dealt == start.replace("☆", "★").replace("Stars 0", "Stars 3")
+    and player.press("u") == dealt
 }
 
 test "u slides its ring back, and r stops the slide" {
@@ -421,8 +433,11 @@ test "a level's puzzle is as it was left, whichever key comes back to it" {
   var player = Player.new()
   player.press("++++h" + up)
   screen = player.wait()
-  player.press(each("-" + right + "+", "+" + right + "-", "-" + "h".repeat(24) + "\r"))
-  expect player.wait() == screen and screen.contains("Hint:")
+  (keys, stars) =
+    each(("-" + right + "+", 0), ("+" + right + "-", 0), ("-" + "h".repeat(24) + "\r", 1))
+
+  player.press(keys)
+  expect player.wait() == screen.replace("Stars 0", "Stars {stars}") and screen.contains("Hint:")
   expect player.press("u").contains("Turns 0,")
 }
 
@@ -472,4 +487,39 @@ test "n deals at once after a win, or when every turn has been taken back" {
   words = player.round().puzzle.words
   expect player.press(each("h".repeat(24), "hu", "hr") + "n").contains("Hints 0")
   expect player.round().puzzle.words != words
+}
+
+test "a second try can earn more stars, and a worse win takes none away" {
+  var player = Player.new(Dictionary.parse("frog bird"))
+  expect player.press(right + right).contains("Stars 0 of 3")
+  screen = player.win()
+  expect screen.contains("Solved in 4 turns! ★★☆") and screen.contains("Stars 2 of 3")
+  expect player.press("u") == screen and player.press("r").contains("Best ★★☆")
+
+  expect player.win().contains("Perfect!") and player.press("").contains("Stars 3 of 3")
+  last = player.press("\rhh")
+  expect last.contains("2 hints. ★☆☆")
+    and last.contains("Best ★★★")
+    and last.contains("Stars 3 of 3")
+}
+
+test "the total adds up each level's best" {
+  var player = Player.new()
+  player.win()
+  player.press("\r" + right + left)
+  player.win()
+  screen = player.press("\r")
+  expect screen.contains("Stars 5 of 36") and screen.contains("Best ☆☆☆")
+  expect player.press("-").contains("Best ★★☆")
+}
+
+test "the stars show at every level in 80 by 24, and give way to the list in a small window" {
+  var player = Player.new()
+  screen = player.press("+".repeat(each(0..12)))
+  expect screen.contains("Stars 0 of 36") and screen.contains("Best ☆☆☆")
+  spokes = read_list(player.frame())
+  player.session.resize((80, spokes.size + 6))
+  small = player.press("")
+  expect read_list(player.frame()) == spokes and small.contains("Turns 0")
+  expect not small.contains("Stars") and not small.contains("Best")
 }
