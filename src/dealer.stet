@@ -1,7 +1,7 @@
 // Chooses the levels that a dictionary can fill, and deals scrambled puzzles for them.
 import random { Rng }
 import ./dictionary { Dictionary, Word, max_letters, min_letters }
-import ./puzzle { Direction, Puzzle, Turn, max_spokes, min_spokes }
+import ./puzzle { Direction, Position, Puzzle, Turn, max_spokes, min_spokes }
 import ./rude
 
 pub data Level { rings: Size, spokes: Size }
@@ -84,6 +84,22 @@ fn improved(take start: Puzzle, candidates: [Word], edit rng: Rng) -> Puzzle {
   }
 
   best
+}
+
+// A puzzle from a save. Returns none if it's one that `deal` could never have dealt.
+pub fn redeal(dictionary: Frozen<Dictionary>, words: [Word], position: Position) -> Puzzle? {
+  claim if result is some(dealt) { not dealt.wins_at(dealt.position) }
+  claim if result is some(dealt) { identical(dealt.dictionary, dictionary) }
+  claim if result is some(dealt) and dictionary.is_built_in { rude.never_shows(dealt) }
+
+  is_puzzle = min_spokes <= words.size <= max_spokes
+    and min_letters <= position.size <= max_letters
+    and words.all(word => word.size == position.size and dictionary.has(word))
+    and position.all(offset => 0 <= offset < words.size)
+  if not is_puzzle or Set.of(words).size < words.size { return none }
+
+  puzzle = Puzzle.new(dictionary, words, position)
+  if may_be_dealt(puzzle) { puzzle } else { none }
 }
 
 // A word file may leave no way around a rude word, so there it's only a flaw.

@@ -61,6 +61,27 @@ pub fn Game.new(take dictionary: Dictionary, seed: Int) -> Game? {
   Game { dictionary: words, best: List.filled(rounds.size, 0), rounds, rng, level: 0 }
 }
 
+// Whether a game with these words may have this round.
+pub spec fn suits(round: Round, words: Frozen<Dictionary>) -> Bool {
+  identical(round.puzzle.dictionary, words)
+    and if words.is_built_in { rude.never_shows(round.puzzle) }
+}
+
+// Returns none if there's no such level, or if the stars don't go with the rounds.
+pub fn Game.resume(
+  take dictionary: Frozen<Dictionary>,
+  take rounds: List<Round>,
+  take best: List<Stars>,
+  level: Size,
+  seed: Int,
+) -> Game? {
+  proved require every round in rounds { suits(round, dictionary) }
+
+  if level >= rounds.size or best.size != rounds.size { return none }
+  if any at in 0..rounds.size { rounds[at].stars() > best[at] } { return none }
+  Game { dictionary, rounds, best, rng: random.new(seed), level }
+}
+
 pub fn Game.round(self) -> read Round { @rounds[@level] }
 pub fn Game.level_count(self) -> Size { @rounds.size }
 pub fn Game.is_last_level(self) -> Bool { @level == @level_count() - 1 }

@@ -60,10 +60,10 @@ pub spec fn position_after(dealt: Puzzle, turns: [Turn]) -> [Int] {
   )
 }
 
-pub fn Round.new(take dealt: Puzzle) -> Round {
+pub fn Round.new(take dealt: Puzzle, hints: Size = 0) -> Round {
   proved require not dealt.wins_at(dealt.position)
 
-  Round { par: solver.nearest_win(dealt).turns, puzzle: dealt, dealt }
+  Round { par: solver.nearest_win(dealt).turns, puzzle: dealt, dealt, hints }
 }
 
 pub fn Round.turns(self) -> Size { @history.size }
