@@ -1,0 +1,93 @@
+// The folder where progress is kept. Each word list has a save there, and a lock beside it.
+import file_details
+import io
+import settings
+import xxh
+import ./dictionary { Dictionary, spell }
+import ./game { Game }
+import ./progress { Progress }
+
+// None of these stops play.
+pub table Trouble | message: Str {
+  damaged         | "Your save was damaged, so you're starting afresh."
+  cant_read       | "This game can't read your progress, so it can't save either."
+  cant_save       | "This game can't save your progress."
+  in_use          | "Another game is running with these words, so this one won't save."
+}
+
+// The right to write one list's save, which lasts until this is dropped.
+pub type Slot { folder: io.Folder, name: Text, _lock: io.File }
+
+// There's no game if none was saved, and no slot if this run mustn't save.
+pub data Opened { game: Game? = none, slot: Slot? = none, troubles: List<Trouble> = [] }
+
+pub fn open(words: Frozen<Dictionary>) -> Opened {
+  name = name_for(words.value)
+  folder = made_folder() catch _ { return Opened { troubles: [:cant_save] } }
+
+  // The lock comes first, or another game could save and quit between the two.
+  var troubles = List<Trouble>()
+  var lock: io.File? = locked(folder, name) catch e {
+    troubles.push(if e.reason is :busy { :in_use } else { :cant_save })
+    none
+  }
+
+  game = load(folder, name, words) catch e {
+    if e is io.Error(_) { return Opened { troubles: [:cant_read] } }
+    troubles.insert(0, :damaged)
+    if lock is not none {
+      set_aside(folder, name) catch _ {
+        troubles.push(:cant_save)
+        lock = none
+      }
+    }
+
+    none
+  }
+
+  some(held) = take lock else return Opened { game, troubles }
+  Opened { game, slot: Slot { folder, name, _lock: held }, troubles }
+}
+
+pub fn Slot.save(self, progress: Progress) { @folder.save("{@name}.save", progress.to_file()) }
+
+// A sum doesn't depend on the order of the words, and is much quicker than sorting a million.
+fn name_for(words: Dictionary) -> Text {
+  if words.is_built_in { return "built-in" }
+  var sum: u64 = 0
+  for word in words.words { sum = sum +% xxh.xxh64(spell(word)) }
+  "words-{sum.hex(16)}"
+}
+
+fn folder_path() -> Path {
+  settings.path("HOME/.spinning-letter-rings") else fail settings.invalid("HOME", "it isn't set")
+}
+
+// This fails if the home directory is missing, rather than make one.
+fn made_folder() -> io.Folder {
+  path = folder_path()
+  file_details.make_folder(path, 0o700) catch io.Error { reason: :exists, .. } {}
+  io.Folder.open_to_edit(path)
+}
+
+fn locked(folder: io.Folder, name: Str) -> io.File {
+  file = folder.open_to_write("{name}.lock", durable: false)
+  file.lock(wait: 0s)
+  file
+}
+
+type Damaged {}
+
+// Returns none if nothing has been saved.
+fn load(folder: io.Folder, name: Str, words: Frozen<Dictionary>) -> Game? {
+  file = folder.read("{name}.save") catch io.Error { reason: :missing, .. } { return none }
+  saved = Progress.from_file(file) else fail Damaged {}
+  game = saved.resume(words, Random.below(Int.max_value())) else fail Damaged {}
+  game
+}
+
+fn set_aside(folder: io.Folder, name: Str) {
+  var number = 1
+  while folder.exists("{name}.damaged-{number}") { number += 1 }
+  folder.rename_new("{name}.save", "{name}.damaged-{number}")
+}
