@@ -1,3 +1,4 @@
+import system { FakeDisk, FakeEnv }
 import ./dictionary { Dictionary, spell }
 import ./puzzle { Position, Puzzle }
 
@@ -10,4 +11,18 @@ pub fn puzzle_of(planned: Str, take position: Position, others: Str = "") -> Puz
 // What the spokes read, clockwise from the top.
 pub fn readings(shown: Puzzle) -> Text {
   List.filled_by(shown.spoke_count(), spoke => spell(shown.reading(spoke))).join(" ")
+}
+
+pub const save_folder = "/home/ann/.spinning-letter-rings"
+
+pub fn env_with_home() -> FakeEnv {
+  var env = FakeEnv.new()
+  env.vars["HOME"] = "/home/ann"
+  env
+}
+
+pub fn disk_with_home() -> FakeDisk {
+  var disk = FakeDisk.new()
+  disk.files["/home/ann/.profile"] = []
+  disk
 }

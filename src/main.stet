@@ -9,6 +9,8 @@ import extra/term_ui as ui
 import ./dictionary { Dictionary, SavedAsUtf16, WordFile, max_letters, min_letters }
 import ./game { Game }
 import ./left_out { LeftOut }
+import ./progress { Progress }
+import ./saves { Opened }
 import ./view
 import ./wheel
 
@@ -22,13 +24,31 @@ Options is cli.Cli { words as "FILE" }
 // How long the program has to finish after a signal such as SIGTERM.
 const time_to_stop = 5s
 
-// Takes over the terminal, runs the view until it ends, and then puts the terminal back.
-fn run_on_screen(edit app: view.App) -> ui.Ending {
+// Plays on from the saved progress, or else plays the `fresh` game.
+fn play_and_save(fresh: Game, opening_message: Text?) -> ui.Ending {
+  Opened { game: saved, slot, troubles } = saves.open(fresh.dictionary)
+  var app = view.App.new(saved else fresh, opening_message)
+  for trouble in troubles { app.warn(trouble.message) }
+
+  look: wheel.Look = if ScreenIo.palette() is :ansi256 | :true_color { :bands } else { :dots }
+  ending = ui.run(edit app, (edit draft, edit provider) => with ui.View = edit provider {
+    view.show(edit draft, look)
+  })
+
+  if slot is some(held) {
+    as_cleanup(() => held.save(Progress.of(app.current))) catch e {
+      Log.line("rings: can't save your progress in {e}")
+    }
+  }
+
+  ending
+}
+
+// Takes over the terminal, plays until the view ends, and then puts the terminal back. The saves
+// aren't touched until there's a screen, so a run that's refused leaves them alone.
+fn run_on_screen(fresh: Game, opening_message: Text?) -> ui.Ending {
   (ending, received) = terminal.full_screen(time_to_stop, screen => with ScreenIo = screen.io() {
-    look: wheel.Look = if ScreenIo.palette() is :ansi256 | :true_color { :bands } else { :dots }
-    ui.run(edit app, (edit draft, edit provider) => with ui.View = edit provider {
-      view.show(edit draft, look)
-    })
+    play_and_save(fresh, opening_message)
   })
 
   // If a signal stopped the program, it exits by that signal once main has returned.
@@ -68,8 +88,7 @@ fn main() -> u8 {
   current = Game.new(words, Random.below(Int.max_value())) else return refuse_words(left_out)
   if not Terminal.is_terminal(:input) { return refuse_input() }
 
-  var app = view.App.new(current, left_out.notice())
-  ending = run_on_screen(edit app) catch e {
+  ending = run_on_screen(current, left_out.notice()) catch e {
     return io.report(1, "rings: can't use the terminal: {e}")
   }
 

@@ -1,11 +1,12 @@
 // These tests run the real main on a fake terminal. Time is simulated, so waiting takes no time.
 import sockets { FakeSignals }
-import system { FakeDisk, FakeEnv, FakeLog, FakeStdin, FakeStdout }
+import system { FakeLog, FakeStdin, FakeStdout }
 import unix { FakeTerminal }
 import extra/tui
+import ./helpers { disk_with_home, env_with_home, save_folder }
 
-with Env = FakeEnv.new(),
-  Fs, Disk = FakeDisk.new(),
+with Env = env_with_home(),
+  Fs, Disk, FileInfo, FileControl = disk_with_home(),
   Log = FakeLog.new(),
   Signals = FakeSignals.new(),
   Stdin = FakeStdin { input: [], stays_open: true },
@@ -87,11 +88,12 @@ test "it says so if the word file is missing" {
   expect main() == 1 and Log.lines.any(line => line.contains(`can't read "lost.txt"`))
 }
 
-test "each run deals its own puzzles" {
+test "each run with no saved progress deals its own puzzles" {
   run_as_written()
   var screens = Set<Text>()
   for _ in 0..2 {
     Stdout.out.clear()
+    Fs.files.retain((path, _) => not path.ends_with(".save"))
     Stdin.after(1s, "q")
     expect main() == 0
     screens.add(last_screen())
@@ -171,6 +173,9 @@ test "a game that can't start names the first thing that's wrong: the words, the
 
   expect main() == if problem is none { 0 } else { 1 }
   if problem is some(words) { expect Log.lines.size == 1 and Log.lines[0].contains(words) }
+
+  // A refused run saves nothing.
+  expect Fs.is_folder(save_folder) == (problem is none)
 }
 
 // Runs the game on a word file, and types these keys.

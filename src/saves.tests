@@ -1,23 +1,10 @@
-import system { FakeDisk, FakeEnv }
+import ./helpers { disk_with_home, env_with_home, save_folder }
 
 with Env = env_with_home(), Fs, Disk, FileInfo, FileControl = disk_with_home()
 
-fn env_with_home() -> FakeEnv {
-  var env = FakeEnv.new()
-  env.vars["HOME"] = "/home/ann"
-  env
-}
-
-fn disk_with_home() -> FakeDisk {
-  var disk = FakeDisk.new()
-  disk.files["/home/ann/.profile"] = []
-  disk
-}
-
-const folder = "/home/ann/.spinning-letter-rings"
 const cat_dog = Dictionary.parse("cat dog")
 
-fn path_of(ending: Str) -> Text { "{folder}/{name_for(cat_dog)}.{ending}" }
+fn path_of(ending: Str) -> Text { "{save_folder}/{name_for(cat_dog)}.{ending}" }
 
 fn open_cat_dog() -> Opened { open(Frozen.of(cat_dog)) }
 
@@ -97,7 +84,7 @@ test "with no home, or a file in place of the folder, nothing is saved and nothi
     0 => _ = Env.vars.swap_remove("HOME")
     1 => Env.vars["HOME"] = ""
     2 => Env.vars["HOME"] = "/home/nobody"
-    else => Fs.files[folder] = [1]
+    else => Fs.files[save_folder] = [1]
   }
 
   before = Fs.files

@@ -15,11 +15,14 @@ const key_help = "↑↓ ring  ←→ turn  u undo  r restart  h hint  n new puz
 
 const faint = Style { dim: true }
 const success = Style { color: :green, bold: true }
+const alert = Style { color: :yellow, bold: true }
 
 pub type App {
-  current: Game,
+  pub readonly current: Game,
   // This takes the place of the usual message until a key is used.
   opening_message: Text?,
+  // What has gone wrong with saving. These go above the message, until the next key.
+  warnings: List<Text> = [],
   // n was pressed once, and a second one gives the puzzle up.
   is_confirming: Bool = false,
   spin: Spin? = none,
@@ -28,6 +31,8 @@ pub type App {
 pub fn App.new(take current: Game, take opening_message: Text? = none) -> App {
   App { current, opening_message }
 }
+
+pub fn App.warn(edit self, warning: Str) { @warnings.push(warning) }
 
 fn App.turned(edit self, turn: Turn?) {
   if turn is some(made) { @spin = Spin { turn: made } }
@@ -62,7 +67,7 @@ fn App.message(self) -> Text {
 // This runs again after every key or timer, so change the state only inside a handler, such as
 // `if ui.is_pressed(…)` or `if ui.every(…)`.
 pub fn show(edit app: App, look: Look) {
-  draw(app.current, app.message(), look, app.spin)
+  draw(app.current, app.warnings, app.message(), look, app.spin)
   handle_keys(edit app)
   if app.spin is some(spin) and ui.every("spin", frame_time) {
     app.spin = if spin.frames_left > 1 {
@@ -74,14 +79,15 @@ pub fn show(edit app: App, look: Look) {
 }
 
 // A small window gives its room to the list of spokes and the message before anything else.
-fn draw(current: Game, message: Str, look: Look, spin: Spin?) {
+fn draw(current: Game, warnings: [Text], message: Str, look: Look, spin: Spin?) {
   round = current.round()
   ui.with_size((columns, rows) => {
     // The goal is the longest message. Keeping room for it stops the wheel from jumping.
     message_rows = max(wrapped_rows(goal, columns), wrapped_rows(message, columns))
+    warning_rows = warnings.sum(warning => wrapped_rows(warning, columns))
     is_narrow = columns < sidebar_columns + wheel.notice_columns
     notice_rows = if is_narrow { wheel.notice.size } else { 0 }
-    spare_rows = rows - notice_rows - round.puzzle.spoke_count() - message_rows
+    spare_rows = rows - notice_rows - round.puzzle.spoke_count() - warning_rows - message_rows
     if columns < sidebar_columns or spare_rows < 0 {
       ui.text("Enlarge the window to play.")
       return
@@ -101,6 +107,7 @@ fn draw(current: Game, message: Str, look: Look, spin: Spin?) {
       sidebar(current)
     })
 
+    for warning in warnings { ui.text(warning, style: alert, align: :center) }
     style = if current.is_won() { success } else { Style {} }
     ui.column(height: :fixed(message_rows), () => {
       ui.text(message, style: style, align: :center)
@@ -115,6 +122,11 @@ fn draw(current: Game, message: Str, look: Look, spin: Spin?) {
 fn wrapped_rows(text: Str, columns: Size) -> Size { tui.wrap([Run { text }], columns).size }
 
 fn handle_keys(edit app: App) {
+  ui.intercept_keys(event => {
+    if event is :key(_, _) { app.warnings.clear() }
+    false
+  })
+
   if app.is_pressed(:up) { app.current.select_outer() }
   if app.is_pressed(:down) { app.current.select_inner() }
   if app.is_pressed(:right) { app.turned(app.current.turn(:clockwise)) }

@@ -253,15 +253,12 @@ test "a window that's too small for the wheel says so, and the list can still be
   expect player.press("h".repeat(24)).count("✓") == 8
 }
 
-test "the largest wheels show beside their lists in 80 by 24" {
-  // The longest words make the tightest wheels, and the built-in list has none.
-  var player = Player.new(
-    Dictionary.parse(
-      "balloon cabinet dolphin emerald fortune giraffe harvest journey "
-        + "airplane blizzard children dinosaur elephant festival graceful hospital"
-    )
-  )
+// The longest words make the tightest wheels, and the built-in list has none.
+const longest_words = "balloon cabinet dolphin emerald fortune giraffe harvest journey "
+  + "airplane blizzard children dinosaur elephant festival graceful hospital"
 
+test "the largest wheels show beside their lists in 80 by 24" {
+  var player = Player.new(Dictionary.parse(longest_words))
   for _ in 0..6 {
     spokes = read_list(player.frame())
     expect spokes.size == player.round().puzzle.spoke_count()
@@ -522,4 +519,23 @@ test "the stars show at every level in 80 by 24, and give way to the list in a s
   small = player.press("")
   expect read_list(player.frame()) == spokes and small.contains("Turns 0")
   expect not small.contains("Stars") and not small.contains("Best")
+}
+
+test "warnings hide neither the message nor the largest wheel, and go at any key" {
+  // There are only two at once after a damaged save, and then the game is at its first level.
+  (keys, warnings) = each(("+++++", "Unsaved."), ("", "Damaged. Unsaved."))
+  words = if keys == "" {
+    longest_words.words().filter(word => word.size == 8).join(" ")
+  } else {
+    copy longest_words
+  }
+
+  var player = Player.new(Dictionary.parse(words))
+  player.press(keys)
+  player.app.opening_message = "Left out 1 of 4 entries."
+  usual = player.press("")
+  for warning in warnings.words() { player.app.warn(warning) }
+  expect player.round().puzzle.ring_count() == 8 and player.press("").contains("•")
+  expect unwrapped(player.frame()).contains("{warnings} Left out 1 of 4 entries. ↑↓ ring")
+  expect player.press("x") == usual
 }

@@ -1,0 +1,183 @@
+// Runs the real main again and again on one simulated machine, to see what each run leaves for the
+// next.
+import extra/tui { Frame }
+import server/scenarios {
+  HostProcess, becomes_true, main_host, read_file_bytes, start_command, wait, write_file,
+}
+import ./helpers { save_folder }
+import ./main
+import ./model { Model, turned }
+import ./screen { read_list }
+
+const up = "\x1b[A"
+const down = "\x1b[B"
+const right = "\x1b[C"
+const left = "\x1b[D"
+
+fn on_a_machine(story: fn()) {
+  scenarios.run(
+    main.main,
+    autostart: false,
+    settings: ["HOME=/home/ann"],
+    files: [
+      ("/home/ann/.profile", ""),
+      ("frog", "frog bird"),
+      ("cat", "cat dog"),
+      ("same", "DOG, cat, cat, ox"),
+      ("hen", "cat dog hen"),
+    ],
+    story,
+  )
+}
+
+data Run { process: HostProcess }
+
+fn Run.new(file: Str = "") -> Run {
+  run = Run { process: start_command(file, has_terminal: true) }
+  expect becomes_true(5s, () => run.shows("Level "))
+  run
+}
+
+fn Run.frame(self) -> Frame {
+  var pane = tui.Pane.new(80, 24, 0)
+  _ = pane.push(@process.terminal_output().bytes)
+  pane.frame(0)
+}
+
+fn Run.screen(self) -> Text { @frame().text() }
+fn Run.shows(self, text: Str) -> Bool { @screen().contains(text) }
+
+// Returns the screen once a ring has had time to land.
+fn Run.press(self, keys: Str) -> ignorable Text {
+  @process.type_text(keys)
+  wait(200ms)
+  @screen()
+}
+
+fn Run.quit(self) {
+  @process.type_text("q")
+  expect @process.wait_for_exit(5s) == 0
+}
+
+// Wins in the fewest turns with the arrows, where there are only these two words.
+fn Run.win(self, words: Str) -> ignorable Text {
+  var model = Model {
+    words: Set.of(words.words().map(word => word.char_list())),
+    letters: read_list(@frame()).map(spoke => spoke.letters),
+  }
+
+  for ring in 0..model.ring_count() {
+    after = Model { ..model, letters: turned(model.letters, ring, is_clockwise: true) }
+    if after.fewest_turns() < model.fewest_turns() {
+      @press(down.repeat(3) + up.repeat(ring) + right)
+      model = after
+    }
+  }
+
+  @screen()
+}
+
+test "a hint still counts after u, r and a new run" with scenarios {
+  on_a_machine(() => {
+    first = Run.new("frog")
+    first.press("hur")
+    first.quit()
+
+    second = Run.new("frog")
+    screen = second.win("FROG BIRD")
+    expect screen.contains("Solved in 2 turns, with 1 hint. ★☆☆") and not screen.contains("Perfect")
+    expect screen.contains("Stars 1 of 3")
+  })
+}
+
+test "every level is as it was left, however the run ended" with scenarios {
+  on_a_machine(() => {
+    first = Run.new()
+    dealt = first.press("+".repeat(11))
+    twelfth = first.press(right)
+    eleventh = first.press("-" + up + left)
+    expect eleventh.contains("Level 11 of") and eleventh.contains("Turns 1,")
+    match each(0..5) {
+      0 => first.process.type_text("q")
+      1 => first.process.type_text("\x03")
+      2 => first.process.signal(:hup)
+      3 => first.process.signal(:term)
+      else => first.process.close_input()
+    }
+
+    expect becomes_true(5s, () => first.process.exit_code() is not none)
+    second = Run.new()
+    expect second.screen() == eleventh
+    expect read_list(second.frame()).all(spoke => spoke.marked == [1])
+    expect second.press("+") == twelfth and second.press("u") == dealt
+  })
+}
+
+test "each list of words has its own progress, whatever its file is like" with scenarios {
+  on_a_machine(() => {
+    first = Run.new("cat")
+    won = first.win("CAT DOG")
+    first.quit()
+
+    same = Run.new("same")
+    expect same.screen().count("✓") == 2 and same.shows("Stars 3 of 3")
+    expect same.shows("Left out 1 of 4 entries.")
+    same.quit()
+
+    for file in ["hen", ""] {
+      other = Run.new(file)
+      expect other.shows("Stars 0 of")
+      other.quit()
+    }
+
+    expect Run.new("cat").screen() == won
+  })
+}
+
+test "a damaged save is set aside, and play starts afresh" with scenarios {
+  on_a_machine(() => {
+    first = Run.new()
+    expect first.press("h".repeat(8) + "\r").contains("Stars 1 of 36")
+    first.quit()
+    whole = read_file_bytes("{save_folder}/built-in.save") else panic("nothing was saved")
+    half = whole[..whole.size / 2]
+    write_file("{save_folder}/built-in.save", half)
+
+    second = Run.new()
+    expect second.shows("was damaged") and second.shows("Level 1 of") and second.shows("Stars 0 of")
+    expect read_file_bytes("{save_folder}/built-in.damaged-1") == half
+    screen = second.press(right)
+    second.quit()
+    expect not screen.contains("damaged") and Run.new().screen() == screen
+  })
+}
+
+test "with a file in place of the folder, the game says that it can't save, and plays"
+    with scenarios {
+  on_a_machine(() => {
+    write_file(save_folder, "mine")
+    run = Run.new("same")
+    expect run.shows("can't save") and run.shows("Left out 1 of 4 entries.")
+    screen = run.win("CAT DOG")
+    expect screen.contains("Perfect!") and not screen.contains("can't save")
+    run.quit()
+    expect read_file_bytes(save_folder) == "mine".bytes
+  })
+}
+
+test "a second game with the same words starts from the progress, and saves nothing"
+    with scenarios {
+  on_a_machine(() => {
+    first = Run.new("cat")
+    second = Run.new("cat")
+    expect second.shows("won't save") and not first.shows("won't save")
+    expect second.win("CAT DOG").contains("Stars 3 of 3")
+    for run in each([first, second], [second, first]) { run.quit() }
+
+    third = Run.new("cat")
+    expect third.shows("Stars 0 of 3") and not third.shows("save")
+    third.win("CAT DOG")
+    third.quit()
+    expect Run.new("cat").shows("Stars 3 of 3")
+  })
+}
