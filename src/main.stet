@@ -4,13 +4,15 @@
 import cli
 import io
 import screen_io { ScreenIo }
+import tasks
 import terminal
 import extra/term_ui as ui
+import ./autosave { Mail, Outbox }
 import ./dictionary { Dictionary, SavedAsUtf16, WordFile, max_letters, min_letters }
 import ./game { Game }
 import ./left_out { LeftOut }
 import ./progress { Progress }
-import ./saves { Opened }
+import ./saves { Opened, Slot, Trouble }
 import ./view
 import ./wheel
 
@@ -25,30 +27,51 @@ Options is cli.Cli { words as "FILE" }
 const time_to_stop = 5s
 
 // Plays on from the saved progress, or else plays the `fresh` game.
-fn play_and_save(fresh: Game, opening_message: Text?) -> ui.Ending {
+fn resume_and_play(fresh: Game, opening_message: Text?) -> ui.Ending {
   Opened { game: saved, slot, troubles } = saves.open(fresh.dictionary)
   var app = view.App.new(saved else fresh, opening_message)
   for trouble in troubles { app.warn(trouble.message) }
 
   look: wheel.Look = if ScreenIo.palette() is :ansi256 | :true_color { :bands } else { :dots }
-  ending = ui.run(edit app, (edit draft, edit provider) => with ui.View = edit provider {
+  if slot is some(held) { return play_and_save(edit app, held, look) }
+  ui.run(edit app, (edit draft, edit provider) => with ui.View = edit provider {
     view.show(edit draft, look)
   })
+}
 
-  if slot is some(held) {
-    as_cleanup(() => held.save(Progress.of(app.current))) catch e {
-      Log.line("rings: can't save your progress in {e}")
-    }
+fn play_and_save(edit app: view.App, slot: Slot, look: wheel.Look) -> ui.Ending {
+  (posted, failed) = (tasks.Notify.new(), tasks.Notify.new())
+  with Outbox = Mail.new(Progress.of(app.current), posted, failed) {
+    // This keeps the first deals, and finds out before the first screen whether saving works.
+    autosave.save(slot, Progress.of(app.current))
+    pass_on_warning(edit app)
+
+    options = ui.Options { redraw_on: failed }
+    ending = tasks.cancel_when(
+      () => ui.run(edit app, options, (edit draft, edit provider) => with ui.View = edit provider {
+        // The timer makes this an event of its own. A key's would clear the warning unseen.
+        if Outbox.has_warning() and ui.after("warning", 1ms) { pass_on_warning(edit draft) }
+        view.show(edit draft, look)
+        Outbox.post(Progress.of(draft.current))
+      }),
+      () => autosave.keep_saving(slot, posted),
+    )
+
+    is_saved = autosave.save(slot, Progress.of(app.current))
+    if not is_saved and Outbox.take_warning() { Log.line("rings: can't save your progress.") }
+    ending
   }
+}
 
-  ending
+fn pass_on_warning(edit app: view.App) {
+  if Outbox.take_warning() { app.warn(Trouble.cant_save.message) }
 }
 
 // Takes over the terminal, plays until the view ends, and then puts the terminal back. The saves
 // aren't touched until there's a screen, so a run that's refused leaves them alone.
 fn run_on_screen(fresh: Game, opening_message: Text?) -> ui.Ending {
   (ending, received) = terminal.full_screen(time_to_stop, screen => with ScreenIo = screen.io() {
-    play_and_save(fresh, opening_message)
+    resume_and_play(fresh, opening_message)
   })
 
   // If a signal stopped the program, it exits by that signal once main has returned.

@@ -288,3 +288,14 @@ test "exactly 20 entries are listed with no count of more, and 21 with one" {
 test "Ctrl-C lists nothing" {
   expect play(spelling_list, "\x03") == 130 and Log.lines.is_empty()
 }
+
+test "if the last save is the first to fail, that's said on standard error" {
+  run_as_written()
+  Stdin.after(2s, "q")
+  (code, _) = tasks.all(main, () => {
+    _ = tasks.sleep(1s)
+    Fs.free_bytes = 0
+  })
+
+  expect code == 0 and Log.lines == ["rings: can't save your progress."]
+}

@@ -2,7 +2,7 @@
 // next.
 import extra/tui { Frame }
 import server/scenarios {
-  HostProcess, becomes_true, main_host, read_file_bytes, start_command, wait, write_file,
+  HostProcess, becomes_true, read_file_bytes, set_disk_fault, start_command, wait, write_file,
 }
 import ./helpers { save_folder }
 import ./main
@@ -97,12 +97,16 @@ test "every level is as it was left, however the run ended" with scenarios {
     twelfth = first.press(right)
     eleventh = first.press("-" + up + left)
     expect eleventh.contains("Level 11 of") and eleventh.contains("Turns 1,")
-    match each(0..5) {
+    match each(0..6) {
       0 => first.process.type_text("q")
       1 => first.process.type_text("\x03")
       2 => first.process.signal(:hup)
       3 => first.process.signal(:term)
-      else => first.process.close_input()
+      4 => first.process.close_input()
+      else => {
+        wait(800ms)  // With the press, that's a second since the last key.
+        first.process.signal(:kill)
+      }
     }
 
     expect becomes_true(5s, () => first.process.exit_code() is not none)
@@ -179,5 +183,81 @@ test "a second game with the same words starts from the progress, and saves noth
     third.win("CAT DOG")
     third.quit()
     expect Run.new("cat").shows("Stars 3 of 3")
+  })
+}
+
+test "a key just before the end isn't lost, even while an earlier one is being saved"
+    with scenarios {
+  on_a_machine(() => {
+    first = Run.new("frog")
+    first.process.type_text(right)
+    wait(each(1ms, 50ms))
+    first.process.type_text("hr" + each("q", "\x03"))
+    expect first.process.wait_for_exit(5s) is not none
+    second = Run.new("frog")
+    expect second.shows("Turns 0,") and second.shows("Hints 1")
+  })
+}
+
+test "a kill while a key is held down loses at most the last second" with scenarios {
+  on_a_machine(() => {
+    first = Run.new("frog")
+    for _ in 0..60 {
+      first.process.type_text(right)
+      wait(50ms)
+    }
+
+    first.process.signal(:kill)
+    expect first.process.wait_for_exit(5s) is not none
+    screen = Run.new("frog").screen()
+    expect any turns in 40..=60 { screen.contains("Turns {turns},") }
+  })
+}
+
+test "a save that fails during play is said once, and is tried again" with scenarios {
+  on_a_machine(() => {
+    first = Run.new("frog")
+    set_disk_fault(:full)
+    screen = first.press("h")
+    expect screen.contains("can't save") and screen.contains("Hint:")
+    wait(5s)
+    expect first.shows("can't save") and not first.press("u").contains("can't save")
+
+    set_disk_fault(:ok)
+    first.quit()
+    expect Run.new("frog").shows("Hints 1")
+  })
+}
+
+test "a full disk is said on the first screen, and leaves the old save" with scenarios {
+  on_a_machine(() => {
+    first = Run.new("cat")
+    won = first.win("CAT DOG")
+    first.quit()
+
+    set_disk_fault(:full)
+    second = Run.new("cat")
+    expect second.shows("can't save") and second.press("n").contains("Turns 0,")
+    second.quit()
+    set_disk_fault(:ok)
+    expect Run.new("cat").screen() == won
+  })
+}
+
+test "no kill, power cut or failing disk spoils a save, or takes stars away" with scenarios {
+  set_time_limit(120s)
+  on_a_machine(() => {
+    first = Run.new("cat")
+    first.win("CAT DOG")
+    first.quit()
+
+    simulate(() => {
+      run = Run { process: start_command("cat", has_terminal: true) }
+      for keys in ["", "r", "h", "q"] { run.press(keys) }
+      expect run.process.wait_for_exit(1m) is not none
+    })
+
+    last = Run.new("cat")
+    expect last.shows("Stars 3 of 3") and not last.shows("save")
   })
 }
