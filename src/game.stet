@@ -47,11 +47,10 @@ pub type Game {
   }
 
 // Returns none if no puzzle could be made from these words.
-pub fn Game.new(take dictionary: Dictionary, seed: Int) -> Game? {
+pub fn Game.new(take words: Frozen<Dictionary>, seed: Int) -> Game? {
   claim if result is some(started) { not started.is_won() and started.round().turns() == 0 }
-  claim if result is some(started) { identical(started.dictionary.value, dictionary) }
+  claim if result is some(started) { identical(started.dictionary, words) }
 
-  words = Frozen.of(dictionary)
   var rng = random.new(seed), rounds = List<Round>()
   for level in dealer.levels(words.value) {
     if dealer.deal(words, level, edit rng) is some(puzzle) { rounds.push(Round.new(puzzle)) }

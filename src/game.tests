@@ -1,15 +1,17 @@
 import ./helpers { readings }
 
 fn new_game(seed: Int) -> Game {
-  Game.new(Dictionary.built_in(), seed) else panic("nothing was dealt")
+  Game.new(Frozen.of(Dictionary.built_in()), seed) else panic("nothing was dealt")
 }
 
 test "there's no game without a puzzle" {
-  expect Game.new(Dictionary.parse(each("", "cat", "cat bird", "cat bat hat")), 1) is none
+  expect Game.new(Frozen.of(Dictionary.parse(each("", "cat", "cat bird", "cat bat hat"))), 1)
+    is none
 }
 
 test "a level that can't be scrambled is left out" {
-  game = Game.new(Dictionary.parse("cat bat hat bird fish"), 1) else panic("nothing was dealt")
+  game = Game.new(Frozen.of(Dictionary.parse("cat bat hat bird fish")), 1)
+    else panic("nothing was dealt")
   expect game.level_count() == 1 and game.round().puzzle.ring_count() == 4
 }
 
@@ -52,7 +54,7 @@ type Move = outer | inner | turn(Direction) | hint | undo | restart
 
 test "hints finish the puzzle from wherever the player has left it" (seed: Int, moves: List<Move>) {
   words = Dictionary.parse("bird fish frog goat wolf duck")
-  var game = Game.new(words, seed) else panic("nothing was dealt")
+  var game = Game.new(Frozen.of(words), seed) else panic("nothing was dealt")
   game.deal(1)
   for move in moves {
     match move {
@@ -75,7 +77,7 @@ const rhyming_words = "BAT CAT HAT MAT BOG COG HOG MOG"
 
 test "words that weren't planned light up and win, in the first deal and in later ones" {
   words = Dictionary.parse(rhyming_words)
-  var game = Game.new(words, 1) else panic("nothing was dealt")
+  var game = Game.new(Frozen.of(words), 1) else panic("nothing was dealt")
   var unplanned_wins = 0
   for _ in 0..20 {
     expect game.round().puzzle.dictionary.words == words.words
@@ -92,8 +94,8 @@ test "words that weren't planned light up and win, in the first deal and in late
 test "if the dealer is unlucky, the level's last puzzle is dealt again as it began" {
   // Every scramble is solved unless it has DOG, which 500 tries often miss among so many.
   rhymes = List.filled_by(1500, at => "{Char.of(u32(0x4e00 + at)) else panic("it's a letter")}AT")
-  var game =
-    Game.new(Dictionary.parse("DOG " + rhymes.join(" ")), 1) else panic("nothing was dealt")
+  var game = Game.new(Frozen.of(Dictionary.parse("DOG " + rhymes.join(" "))), 1)
+    else panic("nothing was dealt")
   var repeats = 0
   for _ in 0..15 {
     last = game.round().dealt
@@ -114,7 +116,7 @@ test "once a level has had a start that isn't rude, it never gets one that is" {
   // A scramble with TOT in it is solved or shows TIT. The dealer often misses DOG among so many.
   rhymes = List.filled_by(1500, at => "{Char.of(u32(0x4e00 + at)) else panic("it's a letter")}IT")
   words = Dictionary.parse("TOT DOG " + rhymes.join(" "))
-  var game = Game.new(words, 1) else panic("nothing was dealt")
+  var game = Game.new(Frozen.of(words), 1) else panic("nothing was dealt")
   var was_polite = false
   for _ in 0..30 {
     is_polite = not readings(game.round().puzzle).contains("TIT")

@@ -101,14 +101,18 @@ fn refuse_input() -> u8 {
 
 fn main() -> u8 {
   options = cli.read<Options>("rings") catch e { return cli.report(e) }
-  WordFile { dictionary: words, left_out } = load_words(options.words) catch e {
+  WordFile { dictionary: listed, left_out } = load_words(options.words) catch e {
     return match e {
       io.Error(reason) => io.report(1, "rings: can't read {reason}")
       SavedAsUtf16(_) => io.report(1, "rings: the word file is UTF-16, and must be saved as UTF-8.")
     }
   }
 
-  current = Game.new(words, Random.below(Int.max_value())) else return refuse_words(left_out)
+  // A list that the dealer is only sometimes lucky with still plays, once it has a save.
+  words = Frozen.of(listed)
+  current = Game.new(words, Random.below(Int.max_value()))
+    else saves.peek(words)
+    else return refuse_words(left_out)
   if not Terminal.is_terminal(:input) { return refuse_input() }
 
   ending = run_on_screen(current, left_out.notice()) catch e {

@@ -299,3 +299,22 @@ test "if the last save is the first to fail, that's said on standard error" {
 
   expect code == 0 and Log.lines == ["rings: can't save your progress."]
 }
+
+test "a list that the dealer is seldom lucky with isn't refused once it has progress" {
+  set_time_limit(120s)
+
+  // Every scramble is solved unless it has DOG, which 500 tries often miss among so many.
+  rhymes = List.filled_by(9000, at => "{Char.of(u32(0x4e00 + at)) else panic("it's a letter")}AT")
+  file = "DOG " + rhymes.join(" ")
+  run_as_written()
+  pass_word_file(file)
+  var has_played = false
+  for _ in 0..20 {
+    Stdin.input = copy "q".bytes
+    is_played = main() == 0
+    expect is_played or not has_played
+    has_played = is_played
+  }
+
+  expect has_played
+}

@@ -43,7 +43,7 @@ type Sitting {
 }
 
 fn Sitting.new(seed: Int) -> Sitting {
-  current = Game.new(Dictionary.parse(word_list), seed) else panic("nothing was dealt")
+  current = Game.new(Frozen.of(Dictionary.parse(word_list)), seed) else panic("nothing was dealt")
   var sitting = Sitting {
     app: App.new(current),
     session: ui.Session.new((80, 24)),

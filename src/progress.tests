@@ -3,7 +3,7 @@ import ./puzzle { Direction }
 const word_list = "cat dog hen pig cow bird fish frog goat"
 
 fn new_game(take words: Dictionary, seed: Int = 1) -> Game {
-  Game.new(words, seed) else panic("nothing was dealt")
+  Game.new(Frozen.of(words), seed) else panic("nothing was dealt")
 }
 
 type Move = outer | inner | turn(Direction) | hint | undo | restart | deal | go_to(u8)

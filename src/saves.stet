@@ -49,6 +49,11 @@ pub fn open(words: Frozen<Dictionary>) -> Opened {
   Opened { game, slot: Slot { folder, name, _lock: held }, troubles }
 }
 
+// The saved game, if there's a sound one. This changes nothing, and takes no lock.
+pub fn peek(words: Frozen<Dictionary>) -> Game? {
+  load(io.Folder.open_to_read(folder_path()), name_for(words.value), words) catch _ { none }
+}
+
 pub fn Slot.save(self, progress: Progress) { @folder.save("{@name}.save", progress.to_file()) }
 
 // A sum doesn't depend on the order of the words, and is much quicker than sorting a million.

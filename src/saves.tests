@@ -10,7 +10,7 @@ fn open_cat_dog() -> Opened { open(Frozen.of(cat_dog)) }
 
 // Wins by a hint, saves, and lets the lock go.
 fn save_a_win() -> ignorable Progress {
-  var game = Game.new(cat_dog, seed: 1) else panic("nothing was dealt")
+  var game = Game.new(Frozen.of(cat_dog), seed: 1) else panic("nothing was dealt")
   game.take_hint()
   opened = open_cat_dog()
   slot = opened.slot else panic("it can't save")
@@ -43,7 +43,8 @@ test "a list's name never changes, or its players would lose their progress" {
 }
 
 test "each damaged save is set aside under a name of its own" {
-  foreign = Game.new(Dictionary.parse("hen pig"), seed: 1) else panic("nothing was dealt")
+  foreign =
+    Game.new(Frozen.of(Dictionary.parse("hen pig")), seed: 1) else panic("nothing was dealt")
   damaged: List<List<u8>> = [[], [1, 2, 3, 4, 5], Progress.of(foreign).to_file()]
   for file in damaged {
     Fs.files[path_of("save")] = file

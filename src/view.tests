@@ -13,7 +13,7 @@ const left = "\x1b[D"
 type Player { app: App, session: ui.Session }
 
 fn Player.new(take words: Dictionary = Dictionary.built_in()) -> Player {
-  current = Game.new(words, seed: 7) else panic("nothing was dealt")
+  current = Game.new(Frozen.of(words), seed: 7) else panic("nothing was dealt")
   Player { app: App.new(current), session: ui.Session.new((80, 24)) }
 }
 
@@ -142,7 +142,7 @@ test "any keys can be played on a screen of any size" (columns: u8, rows: u8, ch
 
 test "the longest words fit in the list, even in wide letters" {
   words = Dictionary.parse("あいうえおかきく さしすせそたちつ")
-  current = Game.new(words, seed: 1) else panic("nothing was dealt")
+  current = Game.new(Frozen.of(words), seed: 1) else panic("nothing was dealt")
   var player = Player { app: App.new(current), session: ui.Session.new((80, 24)) }
   screen = player.press("hhhh")
   expect screen.contains("あいうえおかきく ✓") and screen.contains("さしすせそたちつ ✓")
