@@ -96,8 +96,12 @@ pub fn Layout.spoke_at(self, point: Polar) -> Size? {
   notches_off = (point.angle - F64(spoke)).abs()
   distance = point.radius * (notches_off * tau / F64(@spokes)).sin()
 
+  // An edge can run right through a row of points, as it does if rings are 5 rows wide. The margin
+  // leaves them all off the beam, where a float's error would choose for each.
+  half_width = 0.45 + 0.16 * @ring_width - 0.000001
+
   // Beams narrow toward the hub, so that they never merge.
-  is_on_beam = distance <= 0.45 + 0.16 * @ring_width and notches_off <= 0.34
+  is_on_beam = distance <= half_width and notches_off <= 0.34
   if is_on_beam { spoke.floor_mod(@spokes) } else { none }
 }
 

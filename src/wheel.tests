@@ -258,3 +258,43 @@ test "the wheel fills the window's height" {
   painted = patches(frame).filter(patch => patch.top is not :usual or patch.bottom is not :usual)
   expect painted.first()?.cell.row == 0 and painted.last()?.cell.row == rows - 1
 }
+
+fn is_beam(color: Color) -> Bool { color is :numbered(240 | 96 | 33) }
+
+// How many half cells of the beam that points right are in each column, above its middle and below
+// it. This leaves out the hub and the rim, whose curves cut across it.
+fn beam_edges(frame: Frame, layout: Layout, rings: Size) -> List<(Int, Int)> {
+  var halves = Map<(Int, Int), Color>()
+  for patch in patches(frame) {
+    halves[(patch.cell.column, 2 * patch.cell.row)] = patch.top
+    halves[(patch.cell.column, 2 * patch.cell.row + 1)] = patch.bottom
+  }
+
+  hub = layout.center
+  rim = layout.hub_radius + layout.ring_width * F64(rings)
+  var edges = List<(Int, Int)>()
+  for column in hub.column..frame.columns {
+    if not (layout.hub_radius < distance(hub, Cell { ..hub, column }) < rim - 0.5) { continue }
+    var above = 0, below = 0
+    while is_beam(halves[(column, 2 * hub.row - above)]) { above += 1 }
+    while is_beam(halves[(column, 2 * hub.row + 1 + below)]) { below += 1 }
+    edges.push((above, below))
+  }
+
+  edges
+}
+
+test "a level beam has straight edges at every size, and only narrows beside the hub" {
+  set_time_limit(120s)
+  (rings, spokes) = each((3, 4), (4, 8), (6, 8), (8, 4))
+  puzzle = puzzle_of_unique_letters(rings, spokes)
+
+  // A wheel is the same in an even number of rows as in one fewer. 43 is its room in 140 by 45.
+  for rows in 21..=61 by 2 {
+    size = (rows * 9 / 4 + 3, rows)
+    layout = Layout.fit(size.0, size.1, rings, spokes) else panic("it doesn't fit")
+    edges = beam_edges(picture(puzzle, 0, size), layout, rings)
+    expect edges.all(((above, below)) => above == below and above > 0) and edges.is_sorted()
+    expect Set.of(edges[edges.size / 4..]).size == 1
+  }
+}
