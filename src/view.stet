@@ -8,6 +8,8 @@ import ./round { Round, Stars, max_stars }
 import ./wheel { Look, Spin }
 
 const frame_time = 25ms
+
+// This includes a blank column on its left.
 const sidebar_columns = 22
 const arrows: List<Text> = ["↑", "↗", "→", "↘", "↓", "↙", "←", "↖"]
 const goal = "Turn the rings until every spoke spells a word, from the center outward."
@@ -97,7 +99,7 @@ fn draw(current: Game, warnings: [Text], message: Str, look: Look, spin: Spin?) 
       for line in wheel.notice { ui.label(line) }
     }
 
-    ui.row(height: :fill, () => {
+    ui.row(height: :fill, gap: 1, () => {
       if is_narrow {
         ui.spacer()
       } else {
@@ -163,7 +165,7 @@ fn App.is_typed(edit self, keys: Str) -> Bool {
 fn sidebar(current: Game) {
   round = current.round()
   spokes = round.puzzle.spoke_count()
-  ui.with_size(width: :fixed(sidebar_columns), (_, rows) => {
+  ui.with_size(width: :fixed(sidebar_columns - 1), (_, rows) => {
     // The less that a line matters, the more spare rows it needs before it's shown.
     spare_rows = rows - spokes
     ui.spacer()

@@ -539,3 +539,24 @@ test "warnings hide neither the message nor the largest wheel, and go at any key
   expect unwrapped(player.frame()).contains("{warnings} Left out 1 of 4 entries. ↑↓ ring")
   expect player.press("x") == usual
 }
+
+test "there's a gap between the list and whatever is beside it" {
+  set_time_limit(120s)
+  var player = Player.new()
+  player.press(each_shape())
+  player.session.resize((40, 12))
+  expect player.press("").contains("Enlarge the window ")
+  for columns in [22, 39, 40, 41, 50, 60] {
+    for rows in [12, 16, 24] {
+      player.session.resize((columns, rows))
+      frame = player.frame()
+      for line in frame.text().lines() {
+        chars = line.char_list()
+        if chars.find_last_where(char => char is '←'..='↙') is some(at)
+            and not line.contains("turn") {
+          expect chars[at - 1] == ' '
+        }
+      }
+    }
+  }
+}
