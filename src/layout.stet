@@ -68,13 +68,20 @@ pub fn Layout.letter_cell(self, ring: Int, angle: F64) -> Cell {
   }
 }
 
-// Cells along the middle of a ring, about a row apart, and spaced alike between all the spokes.
+// Cells along the middle of a ring, with no gaps between them, and spaced alike between all the
+// spokes.
 pub fn Layout.track(self, ring: Int) -> List<Cell> {
-  steps_per_notch = nearest((@middle_of(ring) * tau / F64(@spokes)).ceil())
+  steps_per_notch = nearest((@middle_of(ring) * columns_per_row * tau / F64(@spokes)).ceil())
   List.filled_by(
     @spokes * steps_per_notch,
     step => @letter_cell(ring, F64(step) / F64(steps_per_notch)),
   )
+}
+
+// The stroke that runs most nearly along a ring at this point.
+pub fn Layout.stroke_at(self, point: Polar) -> Str {
+  eighths = nearest(point.angle * 8.0 / F64(@spokes))
+  ["─", "\u{2572}", "│", "\u{2571}"][eighths.floor_mod(4)]
 }
 
 // The middle of a cell has whole coordinates.

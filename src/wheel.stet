@@ -14,7 +14,7 @@ table Paint | band: u8 | beam: u8 | lit_beam: u8 {
 
 const letter_color: Color = :numbered(231)
 
-// Bands need 256 colors. With fewer, each ring is a dotted line through its letters.
+// Bands need 256 colors. With fewer, each ring is a line through its letters.
 pub type Look = bands | dots
 
 // A turn that the puzzle has already made, and the picture is catching up with.
@@ -103,18 +103,18 @@ fn Scene.beam_color(self, ring: Int, spoke: Int) -> Color {
   :numbered(if @lit[spoke] { @paints[ring].lit_beam } else { @paints[ring].beam })
 }
 
-// The dots leave a gap for each spoke, so that its letters stand out.
+// The lines leave a gap for each spoke, so that its letters stand out. Every other one is solid,
+// so that neighbors don't blur together even where there's no color or dimming.
 fn Scene.draw_dots(self, edit frame: Frame) {
   for ring, paint in @paints {
-    (dot, style) = if paint is :selected {
-      ("●", Style { color: :cyan })
-    } else {
-      ("·", Style { dim: true })
-    }
-
     for cell in @layout.track(ring) {
-      if @beam_at(ring, @layout.polar(F64(cell.column), F64(cell.row))) is none {
-        frame.put(cell.column, cell.row, dot, style)
+      point = @layout.polar(F64(cell.column), F64(cell.row))
+      if @beam_at(ring, point) is not none { continue }
+      if paint is :selected {
+        frame.put(cell.column, cell.row, "●", Style { color: :cyan })
+      } else {
+        mark = if ring % 2 == 0 { "·" } else { @layout.stroke_at(point) }
+        frame.put(cell.column, cell.row, mark, Style { dim: true })
       }
     }
   }

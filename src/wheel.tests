@@ -298,3 +298,41 @@ test "a level beam has straight edges at every size, and only narrows beside the
     expect Set.of(edges[edges.size / 4..]).size == 1
   }
 }
+
+test "without colors, each ring is drawn in one way all around, and its neighbors in another" {
+  rings = each(3..=8)
+  selected = each(0, rings - 1)
+  puzzle = puzzle_of_unique_letters(rings, spokes: each(4, 8))
+  frame = picture(puzzle, selected, look: :dots)
+  layout = Layout.fit(frame.columns, frame.rows, rings, puzzle.spoke_count()) else panic("no room")
+  var kinds = List.filled(rings, Set<Text>())
+  for patch in patches(frame) {
+    kind = match patch.char {
+      '●' => "large dots"
+      '·' => "small dots"
+      '─' | '│' | '\u{2571}' | '\u{2572}' => "line"
+      else => continue
+    }
+
+    point = layout.polar(F64(patch.cell.column), F64(patch.cell.row))
+    kinds[layout.ring_at(point) else panic("it's off the wheel")].add(kind)
+  }
+
+  expect kinds.all(kind => kind.size == 1) and kinds[selected].has("large dots")
+  expect every ring in 1..rings { kinds[ring] != kinds[ring - 1] }
+}
+
+test "without colors, a solid ring's strokes follow its curve" {
+  frame = picture(puzzle_of_unique_letters(rings: 4, spokes: 6), 0, look: :dots)
+  hub = find(frame, '•')
+  for patch in patches(frame) {
+    (across, below) = (patch.cell.column - hub.column, patch.cell.row - hub.row)
+    match patch.char {
+      '─' => expect across.abs() < below.abs()
+      '│' => expect across.abs() > 4 * below.abs()
+      '\u{2571}' => expect across * below > 0
+      '\u{2572}' => expect across * below < 0
+      else => {}
+    }
+  }
+}
