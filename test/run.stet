@@ -15,16 +15,19 @@ fn wait_for(terminal: net.Conn, edit screen: tui.Pane, text: Str) {
   }
 }
 
-// Types each group of keys and waits for the text that's beside it, and then quits.
-fn play(child: exec.Child, steps: [(Str, Str)]) {
-  terminal = Exec.stream(child, :input) else panic("it has no terminal")
+// Types each group of keys, and waits for the text that's beside it.
+fn type_steps(terminal: net.Conn, steps: [(Str, Str)]) {
   var screen = tui.Pane.new(80, 24, 0)
-  wait_for(terminal, edit screen, "Level 1 of")
+  wait_for(terminal, edit screen, "Level ")
   for (keys, text) in steps {
     terminal.add(keys.bytes)
     wait_for(terminal, edit screen, text)
   }
+}
 
+fn play(child: exec.Child, steps: [(Str, Str)]) {
+  terminal = Exec.stream(child, :input) else panic("it has no terminal")
+  type_steps(terminal, steps)
   terminal.add("q".bytes)
 
   // Read to the end, since it can't end while the terminal's buffer is full.
@@ -51,10 +54,41 @@ fn main() {
     rows: 24,
     columns: 80,
     input_permit: exec.any_input(),
+    // The script's own folder, which keeps it away from anyone's real progress.
+    settings: [exec.EnvVar { name: "HOME", value: "." }],
   }
 
   :started(usual) = exec.start(program, options) else panic("it didn't start")
-  play(usual, [("\x1b[A\x1b[C", "Turns 1"), ("hhhhhh", "★"), ("\r", "Level 2 of 12")])
+  play(usual, [
+    ("", "Level 1 of"),
+    ("\x1b[A\x1b[C", "Turns 1"),
+    ("hhhhhh", "★"),
+    ("\r", "Level 2 of 12"),
+  ])
+
+  :started(killed) = exec.start(program, options) else panic("it didn't start")
+  held = Exec.stream(killed, :input) else panic("it has no terminal")
+  type_steps(held, [("", "Level 2 of 12"), ("", "Stars 1 of 36"), ("hu", "Hints 1")])
+  :started(second) = exec.start(program, options) else panic("it didn't start")
+  play(second, [("", "won't save"), ("+", "Level 3 of 12")])
+  _ = tasks.sleep(2s)
+  _ = exec.stop(killed, :kill, 5s)
+
+  :started(closed) = exec.start(program, options) else panic("it didn't start")
+  window = Exec.stream(closed, :input) else panic("it has no terminal")
+  type_steps(window, [
+    ("", "Level 2 of 12"),
+    ("", "Hints 1"),
+    ("+", "Level 3 of 12"),
+    ("+", "Level 4 of 12"),
+  ])
+  _ = Net.close(window)
+  if tasks.limit_waits(10s, () => exec.wait_for_end(closed)) is not :killed(1) {
+    panic("it didn't end by SIGHUP when its terminal was closed")
+  }
+
+  :started(last) = exec.start(program, options) else panic("it didn't start")
+  play(last, [("", "Level 4 of 12")])
 
   piped = exec.run(
     "{program} /dev/stdin",
@@ -69,5 +103,11 @@ fn main() {
 
   io.save("words.txt", huge_word_list())
   :started(huge) = exec.start("{program} words.txt", options) else panic("it didn't start")
-  play(huge, [("+".repeat(14), "Level 15 of 15"), ("h".repeat(32), "Words 8 of 8")])
+  play(huge, [
+    ("", "Level 1 of"),
+    ("+".repeat(14), "Level 15 of 15"),
+    ("h".repeat(32), "Words 8 of 8"),
+  ])
+  :started(again) = exec.start("{program} words.txt", options) else panic("it didn't start")
+  play(again, [("", "Words 8 of 8"), ("", "Stars 1 of 45"), ("r", "Turns 0")])
 }
