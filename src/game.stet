@@ -4,7 +4,7 @@ import random { Rng }
 import ./dealer { Level }
 import ./dictionary { Dictionary }
 import ./puzzle { Direction, Turn, is_after_turn }
-import ./round { Round, Stars, max_stars }
+import ./round { Round, max_stars }
 import ./rude
 import ./solver
 
@@ -13,8 +13,6 @@ pub type Game {
   pub readonly dictionary: Frozen<Dictionary>,
   // The latest puzzle at each level, from easiest to hardest.
   pub readonly rounds: List<Round>,
-  // The most stars that a win has earned at each level.
-  pub readonly best: List<Stars>,
   rng: Rng,
   pub readonly level: Size,
 }
@@ -26,15 +24,13 @@ pub type Game {
   }
 
   // A level's stars never go down, and only go up to what the win on its rings has earned.
-  claim @best.size == @rounds.size
-  claim every at in 0..@rounds.size { @rounds[at].stars() <= @best[at] }
   claim every method {
-    @best == (old @best).with_item_at(@level, max((old @best)[@level], @rounds[@level].stars()))
+    @round().best == max((old @rounds)[@level].best, @round().has_earned())
   }
 
   // So a puzzle that has had a hint never brings more than one.
   claim every method {
-    if @rounds[@level].hints > 0 { @best[@level] <= max((old @best)[@level], 1) }
+    if @round().hints > 0 { @round().best <= max((old @rounds)[@level].best, 1) }
   }
 
   // Every puzzle is judged by those words, and they never change.
@@ -57,7 +53,7 @@ pub fn Game.new(take words: Frozen<Dictionary>, seed: Int) -> Game? {
   }
 
   if rounds.is_empty() { return none }
-  Game { dictionary: words, best: List.filled(rounds.size, 0), rounds, rng, level: 0 }
+  Game { dictionary: words, rounds, rng, level: 0 }
 }
 
 // Whether a game with these words may have this round.
@@ -66,25 +62,23 @@ pub spec fn suits(round: Round, words: Frozen<Dictionary>) -> Bool {
     and if words.is_built_in { rude.never_shows(round.puzzle) }
 }
 
-// Returns none if there's no such level, or if the stars don't go with the rounds.
+// Returns none if there's no such level.
 pub fn Game.resume(
   take dictionary: Frozen<Dictionary>,
   take rounds: List<Round>,
-  take best: List<Stars>,
   level: Size,
   seed: Int,
 ) -> Game? {
   proved require every round in rounds { suits(round, dictionary) }
 
-  if level >= rounds.size or best.size != rounds.size { return none }
-  if any at in 0..rounds.size { rounds[at].stars() > best[at] } { return none }
-  Game { dictionary, rounds, best, rng: random.new(seed), level }
+  if level >= rounds.size { return none }
+  Game { dictionary, rounds, rng: random.new(seed), level }
 }
 
 pub fn Game.round(self) -> read Round { @rounds[@level] }
 pub fn Game.level_count(self) -> Size { @rounds.size }
 pub fn Game.is_last_level(self) -> Bool { @level == @level_count() - 1 }
-pub fn Game.total_stars(self) -> Int { @best.sum() }
+pub fn Game.total_stars(self) -> Int { @rounds.sum(round => round.best) }
 pub fn Game.possible_stars(self) -> Int { max_stars * @level_count() }
 
 pub fn Game.is_won(self) -> Bool {
@@ -110,7 +104,7 @@ pub fn Game.deal(edit self, level: Int) {
   shape = Level { rings: last.ring_count(), spokes: last.spoke_count() }
   if dealer.deal(@dictionary, shape, edit @rng) is some(puzzle)
       and rude.count_showing(puzzle) <= rude.count_showing(last) {
-    @rounds[level] = Round.new(puzzle)
+    @rounds[level] = Round.new(puzzle, best: @rounds[level].best)
   } else {
     @rounds[level].restart()
   }
@@ -172,9 +166,7 @@ pub fn Game.turn(edit self, direction: Direction) -> ignorable Turn? {
       and @round().last_hint is none
   }
 
-  turn = @rounds[@level].turn(direction)
-  @best[@level] = max(@best[@level], @round().stars())
-  turn
+  @rounds[@level].turn(direction)
 }
 
 // Selects a ring and turns it one notch toward the nearest win. Returns none after a win.
@@ -193,9 +185,7 @@ pub fn Game.take_hint(edit self) -> ignorable Turn? {
       and @round().last_hint?.turn == made
   }
 
-  turn = @rounds[@level].take_hint()
-  @best[@level] = max(@best[@level], @round().stars())
-  turn
+  @rounds[@level].take_hint()
 }
 
 // Takes back the last turn. Returns the turn that does so, or none if nothing changes.

@@ -26,13 +26,10 @@ pub data SavedLevel {
 pub Progress is Bytes { is_saved = true }
 
 pub fn Progress.of(game: Game) -> Progress {
-  Progress {
-    level: game.level,
-    levels: List.filled_by(game.level_count(), at => SavedLevel.of(game.rounds[at], game.best[at])),
-  }
+  Progress { level: game.level, levels: game.rounds.map(round => SavedLevel.of(round)) }
 }
 
-fn SavedLevel.of(round: Round, best: Stars) -> SavedLevel {
+fn SavedLevel.of(round: Round) -> SavedLevel {
   SavedLevel {
     words: round.dealt.words,
     dealt: round.dealt.position,
@@ -40,7 +37,7 @@ fn SavedLevel.of(round: Round, best: Stars) -> SavedLevel {
     selected: round.selected,
     hints: round.hints,
     shows_hint: round.last_hint is not none,
-    best,
+    best: round.best,
   }
 }
 
@@ -57,9 +54,9 @@ pub fn Progress.resume(self, words: Frozen<Dictionary>, seed: Int) -> Game? {
 
   var rounds = List<Round>()
   for saved in @levels { rounds.push(try saved.replayed(words)) }
-  game = try Game.resume(words, rounds, @levels.map(saved => saved.best), @level, seed)
+  game = try Game.resume(words, rounds, @level, seed)
 
-  // This catches a turn that was made after a win, and a hint's turn that a hint wouldn't make.
+  // This catches a turn after a win, a win without its stars, and a hint that no hint would give.
   if Progress.of(game) == self { game } else { none }
 }
 
@@ -70,7 +67,8 @@ fn SavedLevel.replayed(self, words: Frozen<Dictionary>) -> Round? {
   if @selected >= dealt.ring_count() { return none }
 
   // A hint that's showing is taken again, which counts it.
-  var round = Round.new(dealt, hints: try Size.of(try @hints.checked_sub(Int(@shows_hint))))
+  hints = try Size.of(try @hints.checked_sub(Int(@shows_hint)))
+  var round = Round.new(dealt, hints, @best)
   for at, turn in @turns {
     if turn.ring >= dealt.ring_count() { return none }
     round.select(turn.ring)

@@ -21,6 +21,8 @@ pub type Round {
   pub readonly hints: Int = 0,
   // This is none once the player has turned a ring.
   pub readonly last_hint: Hint? = none,
+  // The most stars that a win has earned at this level, with this puzzle or an earlier one.
+  pub readonly best: Stars = 0,
 }
   claim not @dealt.wins_at(@dealt.position)
   claim identical(@puzzle.dictionary, @dealt.dictionary) and @puzzle.words == @dealt.words
@@ -44,6 +46,8 @@ pub type Round {
   claim @hints >= 0
   claim every method { identical(@dealt, old @dealt) and @hints >= old @hints }
 
+  claim @has_earned() <= @best
+
   // What a hint says about the nearest win is true for as long as it's shown.
   claim if @last_hint is some(hint) { solver.is_from_winning(@puzzle, hint.turns_left) }
 
@@ -60,10 +64,25 @@ pub spec fn position_after(dealt: Puzzle, turns: [Turn]) -> [Int] {
   )
 }
 
-pub fn Round.new(take dealt: Puzzle, hints: Size = 0) -> Round {
+// Each turn gains at most one, so taking one back can't open a way to beat par.
+proof fn par_still_holds(dealt: Puzzle, now: Puzzle, turns: [Turn], par: Int) {
+  require identical(now.dictionary, dealt.dictionary), now.words == dealt.words
+  require every turn in turns { turn.ring < dealt.position.size }
+  require now.position == position_after(dealt, turns), solver.needs_at_least(dealt, par)
+  claim solver.needs_at_least(now, par - turns.size)
+  decreases turns.size
+
+  if turns.last() is some(last) {
+    before = now.turned(last.reversed())
+    par_still_holds(dealt, before, turns[..turns.size - 1], par)
+    solver.a_turn_gains_at_most_one(before, now, last, par - turns.size + 1)
+  }
+}
+
+pub fn Round.new(take dealt: Puzzle, hints: Size = 0, best: Stars = 0) -> Round {
   proved require not dealt.wins_at(dealt.position)
 
-  Round { par: solver.nearest_win(dealt).turns, puzzle: dealt, dealt, hints }
+  Round { par: solver.nearest_win(dealt).turns, puzzle: dealt, dealt, hints, best }
 }
 
 pub fn Round.turns(self) -> Size { @history.size }
@@ -76,14 +95,22 @@ pub fn Round.is_won(self) -> Bool {
   @puzzle.is_solved()
 }
 
-// What the win has earned. Until there is one, that's nothing.
-pub fn Round.stars(self) -> Stars {
-  claim (result == 0) == not @is_won()
-  claim (result == 1) == (@is_won() and @hints != 0)
-  claim (result == 3) == (@is_won() and @hints == 0 and @turns() <= @par)
+// Three stars for a win in par with no hints, two for one in more turns, and one with any hint.
+pub spec fn Round.has_earned(self) -> Int {
+  if not @puzzle.wins_at(@puzzle.position) { return 0 }
+  if @hints != 0 { return 1 }
+  if @history.size == @par { 3 } else { 2 }
+}
 
-  if not @is_won() { return 0 }
-  if @hints > 0 { 1 } else if @turns() > @par { 2 } else { 3 }
+pub fn Round.stars(self) -> Stars {
+  claim result == @has_earned()
+
+  stars_for(@puzzle, @turns() - @par, @hints)
+}
+
+fn stars_for(puzzle: Puzzle, turns_over_par: Int, hints: Int) -> Stars {
+  if not puzzle.is_solved() { return 0 }
+  if hints > 0 { 1 } else if turns_over_par == 0 { 3 } else { 2 }
 }
 
 pub spec fn Round.is_but_for_selection(self, other: Round) -> Bool {
@@ -105,6 +132,7 @@ pub fn Round.turn(edit self, direction: Direction) -> ignorable Turn? {
   @puzzle.turn(turn)
   @history.push(turn)
   @last_hint = none
+  @best = max(@best, stars_for(@puzzle, @history.size - @par, @hints))
   turn
 }
 
@@ -117,6 +145,7 @@ pub fn Round.take_hint(edit self) -> ignorable Turn? {
   @history.push(turn)
   @hints += 1
   @last_hint = Hint { turn, turns_left: solver.nearest_win(@puzzle).turns }
+  @best = max(@best, stars_for(@puzzle, @history.size - @par, @hints))
   turn
 }
 
@@ -125,6 +154,7 @@ pub fn Round.undo(edit self) -> ignorable Turn? {
   if @is_won() { return none }
   back = (try @history.pop()).reversed()
   @puzzle.turn(back)
+  proof par_still_holds(@dealt, @puzzle, @history, @par)
   @selected = back.ring
   @last_hint = none
   back

@@ -184,7 +184,7 @@ fn sidebar(current: Game) {
     if spare_rows >= 4 { ui.label("Words {round.puzzle.lit_count()} of {spokes}") }
     if spare_rows >= 1 { ui.label("Turns {round.turns()}, par {round.par}") }
     if spare_rows >= 3 { ui.label("Hints {round.hints}") }
-    if spare_rows >= 7 { ui.label("Best {star_row(current.best[current.level])}") }
+    if spare_rows >= 7 { ui.label("Best {star_row(round.best)}") }
     if spare_rows >= 6 {
       ui.label("Stars {current.total_stars()} of {current.possible_stars()}")
     }
