@@ -41,6 +41,22 @@ fn SavedLevel.of(round: Round) -> SavedLevel {
   }
 }
 
+// Nothing that a player can have is left out: two games that save alike are alike at every level.
+pub proof fn nothing_is_left_out(one: Game, other: Game, at: Size) {
+  require Progress.of(one) == Progress.of(other), identical(one.dictionary, other.dictionary)
+  require at < one.rounds.size
+  claim one.level == other.level and one.rounds.size == other.rounds.size
+  claim are_alike(one.rounds[at], other.rounds[at])
+}
+
+spec fn are_alike(one: Round, other: Round) -> Bool {
+  identical(one.dealt, other.dealt)
+    and identical(one.puzzle, other.puzzle)
+    and one.history == other.history
+    and (one.par, one.selected, one.hints, one.best)
+      == (other.par, other.selected, other.hints, other.best)
+}
+
 // Returns none unless play with these words could have led to this progress.
 pub fn Progress.resume(self, words: Frozen<Dictionary>, seed: Int) -> Game? {
   claim if result is some(resumed) {
@@ -82,6 +98,8 @@ fn SavedLevel.replayed(self, words: Frozen<Dictionary>) -> Round? {
   round.select(@selected)
   round
 }
+
+claim every progress: Progress { Progress.from_file(progress.to_file()) == progress }
 
 // A checksum comes last, since a damaged count could pass for a real one.
 pub fn Progress.to_file(self) -> List<u8> {
