@@ -1,5 +1,10 @@
 # Notes
 
+## Open questions
+- Should a game that isn't saving give hints? It does. But it saves nothing, so a hint that's taken
+  in a second game isn't counted in the first, or in the next run. Rule 11 holds within each game,
+  and across the runs that save.
+
 ## Rules that must always hold
 1. Every puzzle I'm dealt can be solved, however I've turned the rings since.
 2. No puzzle is already solved when I get it.
@@ -43,9 +48,11 @@
   They're ordered by the number of ways to set the rings.
 - A level may be left out when nearly all its scrambles are solved: it is if 500 in a row were. If
   that happens at a later deal, the level's last puzzle is dealt again.
-- A puzzle that's dealt again for either of those reasons keeps its Hints, as it does after r.
-- A word file that can't be read, or that leaves no level, is refused with exit code 1. So is one
-  that begins with a UTF-16 byte-order mark, by saying that it must be saved as UTF-8.
+- A puzzle that's dealt again for either of those reasons keeps its Hints, as it does after r. Any
+  other deal has Hints 0, even if a short list happens to give the same rings again.
+- A word file that can't be read, or that leaves no level and has no save, is refused with exit code
+  1. So is one that begins with a UTF-16 byte-order mark, by saying that it must be saved as
+  UTF-8.
 - A ring holds one character, and case ignores the language.
 - Accents count, so É isn't E. A word with a byte that isn't UTF-8 is left out, and so is one
   with a letter that doesn't show, such as a Hangul filler, or with a mark that doesn't merge into

@@ -11,9 +11,11 @@ trail.
 |-|-|
 | ↑ ↓ | Picks the next ring out, or in |
 | → ← | Turns it clockwise, or counterclockwise |
+| u | Takes back the last turn, yours or a hint's |
+| r | Puts the rings back as they were dealt, even after a win |
 | h | Takes a hint, which makes one turn toward the nearest win |
-| n | Deals a new puzzle |
-| + - | Deals one from the next level up, or down |
+| n | Deals a new puzzle. If you've started this one, press it twice |
+| + - | Goes a level up, or down, to its puzzle as you left it, or to a new one if you won it |
 | Enter | Goes on to the next level, after a win |
 | q | Quits |
 
@@ -21,8 +23,25 @@ There are twelve levels, from 3 rings with 4 spokes to 6 rings with 8. *Par* is 
 that could win the puzzle as it was dealt. The wheel grows with the window, and every level fits in
 80 by 24.
 
+A win earns three stars in par with no hints, two in more turns with no hints, and one with any hint.
+Each level keeps its best. u and r lower the count of turns, but a hint stays with its puzzle.
+
 With the built-in words, no turning of the rings spells an obscenity or a slur from the list in
 src/rude.txt. Only a whole spoke counts, read from the center outward.
+
+## Your progress
+Progress saves itself as you play, in the folder `.spinning-letter-rings` in your home directory, and
+the next run opens where you left off. The built-in words have theirs in `built-in.save`. Each word
+list has a `words-….save`, and is known by its playable words, whatever the file's name or order.
+
+To start afresh, quit, and remove one of those files, or the whole folder:
+
+    rm ~/.spinning-letter-rings/built-in.save    # just the built-in words
+    rm -r ~/.spinning-letter-rings               # every list
+
+A damaged save is renamed to end in `.damaged-1`, or the next free number, and you start afresh. If
+progress can't be read or saved, or another game is running with the same words, you play without
+saving. The screen says so in each case.
 
 ## Your own words
 
@@ -60,23 +79,38 @@ A ring holds one character, and case ignores the language:
   nearer, from any position. It reports the turn that it made, and how far a win really is.
 - After a win, turns and hints change nothing.
 - Each turn and hint is counted. A puzzle can be won in par, and never in fewer turns.
+- Before a win, undo takes back exactly the last turn, and selects its ring. With no turn to take
+  back, or after a win, it changes nothing. A restart brings back the deal, with no turns.
+- A win earns the stars that are given above. A level's best never goes down, and only goes up to
+  what a win there has earned. Undo and restart never lower the count of hints, and a puzzle whose
+  count isn't 0 never brings more than one star.
+- Playing at one level changes no other, and going to a level that isn't won changes no puzzle.
+- A save's bytes read back as they were written. If they're accepted, with the same words, the game
+  has the same level, and each level has the same deal, rings, selection, par, turns, hints and
+  stars. That's checked on every load. That a real save is always accepted is only tested.
+- All of that holds for a game that comes from a save, whatever the save holds, including the rules
+  on solved and rude puzzles, which are checked on every load.
 - The search for the nearest win always ends, and can't panic unless the stack runs out.
 - Every entry that's found in a word file is either in the dictionary or counted as left out.
   Finding the entries, and judging which are words, are only tested.
 
-The proofs stop at the dictionary and the game's state. They don't cover how the dictionary or a key
-reaches the game, or how the game reaches the screen.
+The proofs stop at the dictionary, the game's state and a save's bytes. They don't cover how the
+dictionary or a key reaches the game, or how the game reaches the screen or the disk.
 
 ## What's only tested
 - The keys, and all that's drawn. Tests play whole games, read the wheel and the list off the screen
   after each key, and compare them with a plain model of the rules: the letters, the lit spokes, the
-  selected ring, the counts and the words of a hint. Other tests cover the praise, the rings'
-  colors, the sliding and terminals with few colors, and that a small window shows every spoke and
-  the whole message, or else asks for more room.
+  selected ring, the counts, the stars, the question before n and the words of a hint.
+  Other tests cover the praise, the rings' colors, the beams' edges, the sliding and terminals with
+  few colors, and that a small window shows every spoke and the whole message, or else asks for more
+  room.
+- That progress reaches the disk and comes back, after q, Ctrl-C, a closed terminal or a kill, and
+  that no kill, power cut or failing disk spoils a save. Also which list a save belongs to, damaged
+  saves, and two games at once.
 - That the dealer finds a puzzle of the level's size, and that every spoke starts as nonsense, with
   the built-in words and with lists of rhymes.
 - That a word file's puzzles avoid rude starts, and that the rude list is read from its file.
 - Reading a word file, starting the game with its words, and choosing the levels.
 - What's said about entries that were left out, a UTF-16 file and piped input.
 - That the rest of the program doesn't panic or hang. A script plays it to a win with a million
-  words.
+  words, and comes back to that win.
