@@ -70,8 +70,7 @@
   and that words belong in a file, and exits with 1.
 - With fewer than 256 colors, or with NO_COLOR, the rings are lines, and no two neighbors look
   alike.
-- A level or upright beam has straight edges. It only narrows beside the hub, so that beams never
-  merge.
+- A beam has straight edges. It only narrows beside the hub, so that beams never merge.
 - A window that's too small for the wheel says so, and the game can go on in the list of spokes.
   The stars, the title, the counts and the help on the keys give way to the list. If the whole list
   still doesn't fit, the screen only asks for more room. A blank column is left beside the list.

@@ -284,7 +284,7 @@ fn beam_edges(frame: Frame, layout: Layout, rings: Size) -> List<(Int, Int)> {
   edges
 }
 
-test "a level beam has straight edges at every size, and only narrows beside the hub" {
+test "a horizontal beam has straight edges at every size, and only narrows beside the hub" {
   set_time_limit(120s)
   (rings, spokes) = each((3, 4), (4, 8), (6, 8), (8, 4))
   puzzle = puzzle_of_unique_letters(rings, spokes)
