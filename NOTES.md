@@ -1,9 +1,10 @@
 # Notes
 
 ## Open questions
-- Should a game that isn't saving give hints? It does. But it saves nothing, so a hint that's taken
-  in a second game isn't counted in the first, or in the next run. Rule 11 holds within each game,
-  and across the runs that save.
+- What should h do when neither turn of the selected ring brings a win nearer, as when that ring is
+  already in place? The ticket has h always turn the selected ring, but SPEC.md and rule 4 say that a
+  hint always gains a turn. The rule wins: just there, h turns another ring and selects it, as it
+  used to. It could instead leave the selection, or say that the ring is right and turn nothing.
 
 ## Rules that must always hold
 1. Every puzzle I'm dealt can be solved, however I've turned the rings since.
@@ -20,7 +21,7 @@
 9. Every entry of my file is either in the dictionary or counted as left out.
 10. I come back to exactly the progress that I left, and a level's stars never go down.
 11. Undo exactly reverses a turn, and no use of undo, restart or quitting gets more than one star
-    for a puzzle that had a hint.
+    for a puzzle that had a hint. That holds within each game, and across the runs that save.
 12. Whatever a save holds, the puzzle that I get from it keeps every rule of a dealt one, and its par
     and hints are true.
 
@@ -28,7 +29,11 @@
 - The rings lock at a win, so that a held key can't run past it.
 - While a ring slides into place, the wheel lights no spoke. The list is up to date at once.
 - "Perfect!" is for a win in par with no hints.
-- A hint selects the ring that it turns, and counts as a turn. Hints don't hold back the next level.
+- A hint turns the selected ring if that brings any win nearer than the nearest was, and clockwise if
+  both ways do. Otherwise it turns another ring, and selects that one.
+- A hint counts as a turn. Hints don't hold back the next level.
+- A game that isn't saving still gives hints, and other games and later runs needn't know of them.
+  The owner has settled that.
 - The selection and the levels stop at their ends, so + and - deal nothing there, even after a win.
   Enter after a win at the last level deals another.
 - u selects the ring that it turns back, and slides it. It does nothing after a win. r selects the
@@ -81,6 +86,7 @@
 - A save is damaged unless play could have led to it. Its puzzles must have distinct words of the
   list, be of the list's levels, start unsolved and keep rule 8. How well they're scrambled isn't
   judged, since the dealer only does its best there.
+- A save from before hints went to the selected ring still opens, and shows the hint that it had.
 - Each damaged save gets a name of its own. One that can't be set aside, or that can't be read, is
   never written over. Only the game that may save sets one aside.
 - A message about saving has its own line above the usual one, until any key at all.
