@@ -1,3 +1,4 @@
+import codec
 import ./puzzle { Direction }
 
 const word_list = "cat dog hen pig cow bird fish frog goat"
@@ -89,6 +90,21 @@ test "par, and what a hint says, are worked out from the puzzle" {
   saved = SavedLevel { ..frog_bird, turns: [clockwise(0)], hints: 1, shows_hint: true }
   game = resumed([saved]) else panic("it was refused")
   expect game.round().par == 2 and game.round().last_hint?.turns_left == 1
+}
+
+// This was written before hints went to the selected ring. It was dealt at [1, 0, 3, 3], where the
+// innermost ring gains a turn either way, and its hint went counterclockwise.
+const early_save = "82ad17447ca10738147e5970671c74767cc47f3df60000a102310c071800c0865c"
+  + "44010003030101644446524f474442495244444c414d50444e45535400b053a002"
+
+test "an early save comes back with the hint that it had" {
+  file = codec.from_hex(early_save) else panic("it isn't hex")
+  saved = Progress.from_file(file) else panic("it can't be read")
+  game = saved.resume(Frozen.of(Dictionary.parse("frog bird lamp nest")), seed: 1)
+    else panic("it was refused")
+  hint = game.round().last_hint else panic("it shows no hint")
+  expect hint.turn == Turn { ring: 0, direction: :counterclockwise } and hint.turns_left == 2
+  expect game.round().puzzle.position == [0, 0, 3, 3] and game.round().hints == 1
 }
 
 test "a puzzle that breaks a rule of the game is refused" {
