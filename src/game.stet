@@ -169,7 +169,7 @@ pub fn Game.turn(edit self, direction: Direction) -> ignorable Turn? {
   @rounds[@level].turn(direction)
 }
 
-// Selects a ring and turns it one notch toward the nearest win. Returns none after a win.
+// Makes a turn toward a nearest win, with the selected ring if it can. Returns none after a win.
 pub fn Game.take_hint(edit self) -> ignorable Turn? {
   claim if (old self).is_won() {
     identical(self, old self)

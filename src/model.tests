@@ -83,6 +83,14 @@ pub fn Model.fewest_turns(self) -> Int {
   turns
 }
 
+// Whether the better way to turn the selected ring is clockwise, which it is in a tie. Returns none
+// if even the better way brings no win nearer.
+pub fn Model.is_hint_clockwise(self) -> Bool? {
+  by_right = Model { ..self, letters: turned(@letters, @selected, true) }.fewest_turns()
+  by_left = Model { ..self, letters: turned(@letters, @selected, false) }.fewest_turns()
+  if min(by_right, by_left) < @fewest_turns() { by_right <= by_left } else { none }
+}
+
 // What the wheel and the list should both show. No ring is marked once they've locked.
 pub fn Model.spokes(self) -> List<SeenSpoke> {
   @letters.map(letters => SeenSpoke {

@@ -106,9 +106,11 @@ fn Sitting.expect_deal(edit self, level: Int) {
   expect (@model.ring_count(), @model.letters.size) == shapes[level] and @model.par > 0
 }
 
-// The model makes the turn that the hint names, and has to be one turn nearer for it.
+// The model makes the turn that the hint names, and has to be one turn nearer for it. It must
+// be the selected ring's better turn, if that gains anything.
 fn Sitting.expect_hint(edit self) {
   turns_left = @model.fewest_turns() - 1
+  (asked, better_way) = (@model.selected, @model.is_hint_clockwise())
   (text, shown) = (@frame().text(), @shown_letters())
   away = if turns_left == 1 { "1 turn" } else { "{turns_left} turns" }
   for ring in 0..@model.ring_count() {
@@ -121,6 +123,7 @@ fn Sitting.expect_hint(edit self) {
       }
 
       if not is_this_turn { continue }
+      if better_way is some(way_wanted) { expect (ring, is_clockwise) == (asked, way_wanted) }
       @model.selected = ring
       @model.turn(is_clockwise)
       @model.hints += 1

@@ -89,7 +89,7 @@ fn SavedLevel.replayed(self, words: Frozen<Dictionary>) -> Round? {
     if turn.ring >= dealt.ring_count() { return none }
     round.select(turn.ring)
     if @shows_hint and at == @turns.size - 1 {
-      round.take_hint()
+      round.retake_hint(turn)
     } else {
       round.turn(turn.direction)
     }

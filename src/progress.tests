@@ -52,6 +52,21 @@ test "every built-in level comes back, at each turn to its win and in a second t
   expect_to_come_back(game)
 }
 
+test "a hint comes back from any position, whichever ring was selected" {
+  words = Frozen.of(Dictionary.parse("frog bird lamp nest"))
+  for code in 0..256 {
+    dealt: Position = [code / 64, code / 16 % 4, code / 4 % 4, code % 4]
+    if dealt.all(offset => offset == dealt[0]) { continue }
+    for selected in 0..4 {
+      saved = SavedLevel { ..frog_bird, words: words_of("FROG BIRD LAMP NEST"), dealt, selected }
+      var game =
+        Progress { level: 0, levels: [saved] }.resume(words, seed: 1) else panic("it was refused")
+      game.take_hint()
+      expect_to_come_back(game)
+    }
+  }
+}
+
 test "a start that the dealer couldn't make flawless comes back too" {
   expect_to_come_back(new_game(Dictionary.parse(each("sit tot", "cat bat hat dog", "cat dog"))))
 }
@@ -71,7 +86,7 @@ fn words_of(text: Str) -> List<Word> { text.words().map(word => word.char_list()
 
 fn clockwise(ring: Size) -> Turn { Turn { ring, direction: :clockwise } }
 
-// It's two turns from a win. The hint is to turn the innermost ring clockwise.
+// It's two turns from a win. A hint turns the selected ring clockwise, whichever that is.
 const frog_bird = SavedLevel {
   words: words_of("FROG BIRD"),
   dealt: [1, 1, 0, 0],
@@ -87,7 +102,8 @@ fn resumed(take levels: List<SavedLevel>, level: Size = 0) -> Game? {
 }
 
 test "par, and what a hint says, are worked out from the puzzle" {
-  saved = SavedLevel { ..frog_bird, turns: [clockwise(0)], hints: 1, shows_hint: true }
+  turns: List<Turn> = each([clockwise(0)], [clockwise(0), clockwise(0), clockwise(3)])
+  saved = SavedLevel { ..frog_bird, turns, hints: 1, shows_hint: true }
   game = resumed([saved]) else panic("it was refused")
   expect game.round().par == 2 and game.round().last_hint?.turns_left == 1
 }
@@ -127,12 +143,9 @@ test "a puzzle that breaks a rule of the game is refused" {
     SavedLevel { ..frog_bird, hints: Int.max_value() },
     SavedLevel { ..frog_bird, hints: 1, shows_hint: true },
     SavedLevel { ..frog_bird, turns: [clockwise(0)], shows_hint: true },
-    SavedLevel {
-      ..frog_bird,
-      turns: [clockwise(0), clockwise(0), clockwise(3)],
-      hints: 1,
-      shows_hint: true,
-    },
+    // No hint leads away from a win, and here none goes counterclockwise.
+    SavedLevel { ..frog_bird, turns: [clockwise(0), clockwise(3)], hints: 1, shows_hint: true },
+    SavedLevel { ..frog_bird, turns: [clockwise(3).reversed()], hints: 1, shows_hint: true },
   )
 
   expect resumed([broken]) is none

@@ -136,9 +136,23 @@ pub fn Round.turn(edit self, direction: Direction) -> ignorable Turn? {
   turn
 }
 
-// Selects a ring and turns it one notch toward the nearest win. Returns none after a win.
+// Makes a turn toward a nearest win, with the selected ring if it can. Returns none after a win.
 pub fn Round.take_hint(edit self) -> ignorable Turn? {
-  turn = try solver.hint(@puzzle)
+  turn = try solver.hint(@puzzle, @selected)
+  @follow_hint(turn)
+  turn
+}
+
+// Takes the hint that a save shows. Nothing changes if no hint would have made that turn.
+pub fn Round.retake_hint(edit self, turn: Turn) {
+  require turn.ring < @puzzle.ring_count()
+
+  if solver.could_be_hint(@puzzle, turn) { @follow_hint(turn) }
+}
+
+fn Round.follow_hint(edit self, turn: Turn) {
+  proved require turn.ring < @puzzle.ring_count(), not @is_won()
+
   proof solver.a_turn_gains_at_most_one(@puzzle, @puzzle.turned(turn), turn, @par - @turns())
   @puzzle.turn(turn)
   @selected = turn.ring
@@ -146,7 +160,6 @@ pub fn Round.take_hint(edit self) -> ignorable Turn? {
   @hints += 1
   @last_hint = Hint { turn, turns_left: solver.nearest_win(@puzzle).turns }
   @best = max(@best, stars_for(@puzzle, @history.size - @par, @hints))
-  turn
 }
 
 // Takes back the last turn and selects its ring. Returns the turn that does so, if there's one.

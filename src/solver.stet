@@ -1,4 +1,4 @@
-// Finds the win that's fewest turns away, planned or not, and the first turn toward it.
+// Finds the win that's fewest turns away, planned or not, and a turn toward it.
 part solver_proofs
 
 import ./dictionary { Word }
@@ -26,10 +26,18 @@ pub fn nearest_win(puzzle: Puzzle) -> Win {
     if puzzle.wins_at(goal) { result.turns <= distance(puzzle, goal) }
   }
 
+  nearest_win_with(puzzle, word_beginnings(puzzle))
+}
+
+// Finding the beginnings reads the whole dictionary, so a hint's searches share them.
+fn nearest_win_with(puzzle: Puzzle, beginnings: Set<Word>) -> Win {
+  proved require are_beginnings(puzzle, beginnings)
+  claim is_real(puzzle, result) and needs_at_least(puzzle, result.turns)
+
   planned = List.filled(puzzle.ring_count(), 0)
   proof planned_words_win(puzzle, planned)
   var best = Win { position: planned, turns: turns_to(puzzle, planned) }
-  search(puzzle, word_beginnings(puzzle), [], edit best)
+  search(puzzle, beginnings, [], edit best)
   best
 }
 
@@ -45,15 +53,48 @@ pub spec fn needs_at_least(puzzle: Puzzle, turns: Int) -> Bool {
   }
 }
 
-// Returns none if the puzzle is already solved.
-pub fn hint(puzzle: Puzzle) -> Turn? {
+// This turn leaves the nearest of all wins exactly one turn nearer.
+pub spec fn gains_a_turn(puzzle: Puzzle, turn: Turn) -> Bool {
+  turn.ring < puzzle.position.size
+    and is_from_winning(puzzle.turned(turn), nearest_win(puzzle).turns - 1)
+}
+
+// Turns this ring the better way around, which is clockwise in a tie. A hint has to bring a win
+// nearer, so if neither way would, it turns another ring. Returns none if the puzzle is solved.
+pub fn hint(puzzle: Puzzle, ring: Size) -> Turn? {
+  require ring < puzzle.ring_count()
   claim (result is none) == puzzle.wins_at(puzzle.position)
-  claim if result is some(turn) {
-    turn.ring < puzzle.position.size
-      and is_from_winning(puzzle.turned(turn), nearest_win(puzzle).turns - 1)
+  claim if result is some(turn) { gains_a_turn(puzzle, turn) }
+
+  beginnings = word_beginnings(puzzle)
+  nearest = nearest_win_with(puzzle, beginnings)
+
+  // No turn gains more than one, so the first that gains at all is as good as any.
+  for direction in [Direction.clockwise, Direction.counterclockwise] {
+    turn = Turn { ring, direction }
+    if nearest_win_with(puzzle.turned(turn), beginnings).turns < nearest.turns { return turn }
   }
 
-  goal = nearest_win(puzzle).position
+  turn_toward(puzzle, nearest.position)
+}
+
+// Whether a save may show this turn as its hint. Hints used to ignore the selection, so the turn
+// that `hint` falls back on may be there even if every ring had a good turn of its own.
+pub fn could_be_hint(puzzle: Puzzle, turn: Turn) -> Bool {
+  require turn.ring < puzzle.ring_count()
+  claim if result {
+    gains_a_turn(puzzle, turn) and not puzzle.wins_at(puzzle.position)
+  }
+
+  hint(puzzle, turn.ring) == turn or turn_toward(puzzle, nearest_win(puzzle).position) == turn
+}
+
+// Turns the innermost ring that isn't where this nearest win has it, if there's one.
+fn turn_toward(puzzle: Puzzle, goal: Position) -> Turn? {
+  proved require puzzle.wins_at(goal), needs_at_least(puzzle, distance(puzzle, goal))
+  claim (result is none) == puzzle.wins_at(puzzle.position)
+  claim if result is some(turn) { gains_a_turn(puzzle, turn) }
+
   proof no_distance_means_there(puzzle, goal)
   for ring, offset in puzzle.position {
     if offset == goal[ring] { continue }

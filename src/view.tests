@@ -41,7 +41,7 @@ fn Player.wait(edit self) -> ignorable Text {
 
 // Makes the best turn with the arrow keys.
 fn Player.play_best_turn(edit self) {
-  turn = solver.hint(@round().puzzle) else panic("it's already solved")
+  turn = solver.hint(@round().puzzle, @round().selected) else panic("it's already solved")
   @press(
     down.repeat(8) + up.repeat(turn.ring) + if turn.direction is :clockwise { right } else { left }
   )
