@@ -90,6 +90,22 @@ test "a hint still counts after u, r and a new run" with scenarios {
   })
 }
 
+test "a hint on the selected ring comes back in a new run, and u takes it back" with scenarios {
+  on_a_machine(() => {
+    first = Run.new("frog")
+    dealt = first.press(up.repeat(3))
+    hinted = first.press("h")
+    expect hinted.contains("Hint: turned ring 4 clockwise. A win is 1 turn away.")
+    expect hinted.contains("Turns 1,") and hinted.contains("Hints 1")
+    first.quit()
+
+    second = Run.new("frog")
+    expect second.screen() == hinted and read_list(second.frame()).all(spoke => spoke.marked == [3])
+    expect second.press("u") == dealt.replace("Hints 0", "Hints 1") and second.shows("Turns 0,")
+    expect read_list(second.frame()).all(spoke => spoke.marked == [3])
+  })
+}
+
 test "every level is as it was left, however the run ended" with scenarios {
   on_a_machine(() => {
     first = Run.new()
@@ -183,6 +199,17 @@ test "a second game with the same words starts from the progress, and saves noth
     third.win("CAT DOG")
     third.quit()
     expect Run.new("cat").shows("Stars 3 of 3")
+  })
+}
+
+test "a game that isn't saving gives hints, which the next run doesn't know of" with scenarios {
+  on_a_machine(() => {
+    first = Run.new("frog")
+    second = Run.new("frog")
+    expect second.shows("won't save") and second.press("h").contains("Hint: turned ring 1")
+    expect second.win("FROG BIRD").contains("with 1 hint. ★☆☆")
+    for run in [second, first] { run.quit() }
+    expect Run.new("frog").shows("Hints 0")
   })
 }
 

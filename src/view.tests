@@ -1,6 +1,7 @@
 // A Session runs the view with no terminal.
 import ./dictionary { Dictionary, spell }
-import ./puzzle { Direction }
+import ./helpers { puzzle_of }
+import ./puzzle { Direction, Position }
 import ./screen { has_star_in_hub, read_list, read_wheel }
 import ./solver
 
@@ -559,4 +560,64 @@ test "there's a gap between the list and whatever is beside it" {
       }
     }
   }
+}
+
+test "a hint turns only the selected ring, which stays selected" {
+  var player = Player.new(Dictionary.parse("frog bird"))
+  ring = each(0..4)
+  player.press("n".repeat(each(0..4)) + up.repeat(ring))
+  var letters = player.letters()
+  (letters[0][ring], letters[1][ring]) = (letters[1][ring], letters[0][ring])
+
+  screen = player.press(each("h", "H", "?"))
+  expect player.letters() == letters and player.ring() == ring + 1
+  expect player.message() == "Hint: turned ring {ring + 1} clockwise. A win is 1 turn away."
+  expect screen.contains("Turns 1,") and screen.contains("Hints 1")
+}
+
+// Each ring stands that many notches clockwise from a win, which may or may not be the planned one.
+fn Player.with_rings_at(take offsets: Position) -> Player {
+  wheel_offset = each(0..4)
+  puzzle =
+    puzzle_of("FROG BIRD LAMP NEST", offsets.map(offset => (offset + wheel_offset).floor_mod(4)))
+
+  current = Game.resume(puzzle.dictionary, [Round.new(puzzle)], level: 0, seed: 1)
+    else panic("it has that level")
+  Player { app: App.new(current), session: ui.Session.new((80, 24)) }
+}
+
+// Selects a ring, counting from 1, and returns what a hint then says.
+fn Player.ask_about(edit self, ring: Int) -> Text {
+  @press(down.repeat(3) + up.repeat(ring - 1) + "h")
+  @message()
+}
+
+test "a hint turns the selected ring the way that leaves fewer turns" {
+  var player = Player.with_rings_at([-1, 0, 0, 1])
+  expect player.ask_about(4) == "Hint: turned ring 4 counterclockwise. A win is 1 turn away."
+  player.press("u")
+  expect player.ask_about(1) == "Hint: turned ring 1 clockwise. A win is 1 turn away."
+}
+
+test "of two wins that are as near, a hint heads for the one that the selected ring can help" {
+  var player = Player.with_rings_at([0, 0, -1, -1])
+  expect player.ask_about(2) == "Hint: turned ring 2 counterclockwise. A win is 1 turn away."
+  player.press("u")
+  expect player.ask_about(4) == "Hint: turned ring 4 clockwise. A win is 1 turn away."
+}
+
+test "a hint goes clockwise if both ways are as good, and changes nothing after a win" {
+  var player = Player.with_rings_at([0, 0, 2, 0])
+  expect player.ask_about(3) == "Hint: turned ring 3 clockwise. A win is 1 turn away."
+  player.press("h")
+  expect player.app.spin?.turn == Turn { ring: 2, direction: :clockwise }
+  won = player.wait()
+  expect won.contains("Solved in 2 turns, with 2 hints. ★☆☆") and won.contains("Hints 2")
+  expect player.press("h") == won
+}
+
+test "if the selected ring is in place, a hint turns one that isn't, and selects it" {
+  var player = Player.with_rings_at([-1, 0, 0, 1])
+  expect player.ask_about(each(2, 3)) == "Hint: turned ring 1 clockwise. A win is 1 turn away."
+  expect player.ring() == 1
 }
