@@ -177,6 +177,9 @@ pub fn Game.take_hint(edit self) -> ignorable Turn? {
     solver.is_from_winning(@round().puzzle, solver.nearest_win(old @round().puzzle).turns - 1)
   }
 
+  // It answers for the ring that the player picked, whenever that ring can help.
+  claim solver.answers_for(old @round().puzzle, old @round().selected, result)
+
   // It can't cheat: it makes one turn, as the player could have, and reports that turn.
   claim (result is none) == (old self).is_won()
   claim if result is some(made) {

@@ -152,6 +152,9 @@ pub fn Round.retake_hint(edit self, turn: Turn) {
 
 fn Round.follow_hint(edit self, turn: Turn) {
   proved require turn.ring < @puzzle.ring_count(), not @is_won()
+  claim identical(@puzzle, (old @puzzle).turned(turn)) and @history == old @history + [turn]
+  claim @selected == turn.ring and @last_hint?.turn == turn
+  claim @par == old @par and @hints == old @hints + 1 and @best == max(old @best, @has_earned())
 
   proof solver.a_turn_gains_at_most_one(@puzzle, @puzzle.turned(turn), turn, @par - @turns())
   @puzzle.turn(turn)

@@ -59,23 +59,66 @@ pub spec fn gains_a_turn(puzzle: Puzzle, turn: Turn) -> Bool {
     and is_from_winning(puzzle.turned(turn), nearest_win(puzzle).turns - 1)
 }
 
+// If either turn of this ring would bring a win nearer, the answer is the one that leaves fewer
+// turns, or the clockwise one if they leave as many.
+pub spec fn answers_for(puzzle: Puzzle, ring: Size, answer: Turn?) -> Bool {
+  opaque
+  right = Turn { ring, direction: :clockwise }
+  left = Turn { ring, direction: :counterclockwise }
+  every now: Int, by_right: Int, by_left: Int {
+    if is_from_winning(puzzle, now)
+        and is_from_winning(puzzle.turned(right), by_right)
+        and is_from_winning(puzzle.turned(left), by_left)
+        and min(by_right, by_left) < now {
+      answer == if by_right <= by_left { right } else { left }
+    }
+  }
+}
+
 // Turns this ring the better way around, which is clockwise in a tie. A hint has to bring a win
 // nearer, so if neither way would, it turns another ring. Returns none if the puzzle is solved.
 pub fn hint(puzzle: Puzzle, ring: Size) -> Turn? {
   require ring < puzzle.ring_count()
   claim (result is none) == puzzle.wins_at(puzzle.position)
   claim if result is some(turn) { gains_a_turn(puzzle, turn) }
+  claim answers_for(puzzle, ring, result)
 
   beginnings = word_beginnings(puzzle)
   nearest = nearest_win_with(puzzle, beginnings)
+  turn = better_way(puzzle, beginnings, ring, nearest.turns)
+  proof a_win_needs_no_turns(puzzle, nearest.turns)
+  prove nearest.turns == nearest_win(puzzle).turns
+  turn else turn_toward(puzzle, nearest.position)
+}
 
-  // No turn gains more than one, so the first that gains at all is as good as any.
-  for direction in [Direction.clockwise, Direction.counterclockwise] {
-    turn = Turn { ring, direction }
-    if nearest_win_with(puzzle.turned(turn), beginnings).turns < nearest.turns { return turn }
+// Returns none if neither way leaves fewer than the `turns` that a win needs now.
+fn better_way(puzzle: Puzzle, beginnings: Set<Word>, ring: Size, turns: Int) -> Turn? {
+  proved require ring < puzzle.ring_count(), are_beginnings(puzzle, beginnings)
+  proved require is_from_winning(puzzle, turns)
+  claim if result is some(turn) {
+    turn.ring == ring
+      and turns > 0
+      and is_from_winning(puzzle.turned(turn), turns - 1)
+      and answers_for(puzzle, ring, turn)
+  } else {
+    every other: Turn? { answers_for(puzzle, ring, other) }
   }
 
-  turn_toward(puzzle, nearest.position)
+  // No turn gains more than one, so the first that gains at all is as good as any.
+  right = Turn { ring, direction: :clockwise }
+  left = Turn { ring, direction: :counterclockwise }
+  proof a_turn_gains_at_most_one(puzzle, puzzle.turned(right), right, turns)
+  proof a_turn_gains_at_most_one(puzzle, puzzle.turned(left), left, turns)
+  if turns_after(puzzle, beginnings, right) < turns { return right }
+  if turns_after(puzzle, beginnings, left) < turns { return left }
+  none
+}
+
+fn turns_after(puzzle: Puzzle, beginnings: Set<Word>, turn: Turn) -> Size {
+  proved require turn.ring < puzzle.ring_count(), are_beginnings(puzzle, beginnings)
+  claim is_from_winning(puzzle.turned(turn), result)
+
+  nearest_win_with(puzzle.turned(turn), beginnings).turns
 }
 
 // Whether a save may show this turn as its hint. Hints used to ignore the selection, so the turn
