@@ -13,7 +13,7 @@ trail.
 | → ← | Turns it clockwise, or counterclockwise |
 | u | Takes back the last turn, yours or a hint's |
 | r | Puts the rings back as they were dealt, even after a win |
-| h | Takes a hint, which makes one turn toward the nearest win |
+| h | Takes a hint, which turns the picked ring one notch, the better way around. If neither way would bring a win nearer, it picks and turns another ring |
 | n | Deals a new puzzle. If you've started this one, press it twice |
 | + - | Goes a level up, or down, to its puzzle as you left it, or to a new one if you won it |
 | Enter | Goes on to the next level, after a win |
@@ -22,6 +22,9 @@ trail.
 There are twelve levels, from 3 rings with 4 spokes to 6 rings with 8. *Par* is the fewest turns
 that could win the puzzle as it was dealt. The wheel grows with the window, and every level fits in
 80 by 24.
+
+A hint always leaves you one turn nearer to a win, planned or not. If both ways around are as good
+for the ring that you picked, it goes clockwise.
 
 A win earns three stars in par with no hints, two in more turns with no hints, and one with any hint.
 Each level keeps its best. u and r lower the count of turns, but a hint stays with its puzzle.
@@ -41,7 +44,8 @@ To start afresh, quit, and remove one of those files, or the whole folder:
 
 A damaged save is renamed to end in `.damaged-1`, or the next free number, and you start afresh. If
 progress can't be read or saved, or another game is running with the same words, you play without
-saving. The screen says so in each case.
+saving. The screen says so in each case. Such a game still gives hints, and no other game or later
+run knows of them.
 
 ## Your own words
 
@@ -77,6 +81,8 @@ A ring holds one character, and case ignores the language:
   and moves no others. Picking a ring moves no letters, and can reach every ring.
 - Until then, a hint makes one such turn, which leaves the nearest of all wins exactly one turn
   nearer, from any position. It reports the turn that it made, and how far a win really is.
+- If either turn of the selected ring would bring a win nearer, a hint makes the one that leaves
+  fewer turns, or the clockwise one in a tie, and that ring stays selected.
 - After a win, turns and hints change nothing.
 - Each turn and hint is counted. A puzzle can be won in par, and never in fewer turns.
 - Before a win, undo takes back exactly the last turn, and selects its ring. With no turn to take
@@ -106,7 +112,7 @@ dictionary or a key reaches the game, or how the game reaches the screen or the 
   room.
 - That progress reaches the disk and comes back, after q, Ctrl-C, a closed terminal or a kill, and
   that no kill, power cut or failing disk spoils a save. Also which list a save belongs to, damaged
-  saves, and two games at once.
+  saves, saves from before hints went to the selected ring, and two games at once.
 - That the dealer finds a puzzle of the level's size, and that every spoke starts as nonsense, with
   the built-in words and with lists of rhymes.
 - That a word file's puzzles avoid rude starts, and that the rude list is read from its file.
