@@ -77,10 +77,10 @@ A ring holds one character, and case ignores the language:
   on every deal too.
 - The game is won exactly when every spoke is in the dictionary that the game was started with,
   planned words or not. That holds for every deal, at every level.
-- Until then, a turn carries the selected ring's letters one spoke around, the way that was asked,
+- Before a win, a turn carries the selected ring's letters one spoke around, the way that was asked,
   and moves no others. Picking a ring moves no letters, and can reach every ring.
-- Until then, a hint makes one such turn, which leaves the nearest of all wins exactly one turn
-  nearer, from any position. It reports the turn that it made, and how far a win really is.
+- Before a win, a hint makes one turn, and leaves you exactly one turn nearer to winning, from any
+  position. It reports the turn that it made, and how far a win really is.
 - If either turn of the selected ring would bring a win nearer, a hint makes the one that leaves
   fewer turns, or the clockwise one in a tie, and that ring stays selected.
 - After a win, turns and hints change nothing.
@@ -88,14 +88,16 @@ A ring holds one character, and case ignores the language:
 - Before a win, undo takes back exactly the last turn, and selects its ring. With no turn to take
   back, or after a win, it changes nothing. A restart brings back the deal, with no turns.
 - A win earns the stars that are given above. A level's best never goes down, and only goes up to
-  what a win there has earned. Undo and restart never lower the count of hints, and a puzzle whose
-  count isn't 0 never brings more than one star.
+  what a win there has earned.
+- While Hints is above 0, a win earns just one star, and undo and restart never lower Hints. That
+  doesn't cover a new deal, which has Hints 0 even if a short word list gives you the same rings.
 - Playing at one level changes no other, and going to a level that isn't won changes no puzzle.
-- A save's bytes read back as they were written. If they're accepted, with the same words, the game
-  has the same level, and each level has the same deal, rings, selection, par, turns, hints and
-  stars. That's checked on every load. That a real save is always accepted is only tested.
-- All of that holds for a game that comes from a save, whatever the save holds, including the rules
-  on solved and rude puzzles, which are checked on every load.
+- If a save opens, you're at the level that you saved, and every level has the same deal, rings,
+  selection, par, turns, hints and stars. That's checked on every load. That the game's own saves
+  always open is only tested.
+- These rules hold in a game that comes from a save, even an edited one, though the stars and the
+  count of hints that it starts with are taken on trust. Every load checks that no deal is already
+  solved, and that no built-in one can spell a rude word.
 - The search for the nearest win always ends, and can't panic unless the stack runs out.
 - Every entry that's found in a word file is either in the dictionary or counted as left out.
   Finding the entries, and judging which are words, are only tested.
