@@ -34,3 +34,36 @@ README.md or NOTES.md allows each of these, but each could hurt a player. The wo
    at the top run against the way that people read, so LANA on the left shows as A N A L. That
    happened in 11 of 2,500 deals at levels 1 to 5, mostly with three-letter slurs. With a word
    file, a start can also be rude from the center outward: "sit tot" shows TIT.
+
+## 2027-01-06, a second review, of d7a9526
+No bug was found. This looked where the first review didn't, again on the built program:
+- The wheel's letters, lit spokes and marked ring, read off about 2,700 screens and compared with the
+  list. That covered 3 to 8 rings, 2 to 8 spokes, wide letters, both looks, and resizing during a
+  slide. Every shape fitted in 80 by 24. Thai and half-width kana were looked at in tmux.
+- Function, Ctrl and Alt keys, pasted text, the mouse, bad bytes, 300 turns in one burst, and bursts
+  typed during the start that end in q. Also Ctrl-Z with fg, bg, kill or a closed terminal, an
+  ignored SIGHUP, redirected output, and seven settings of the terminal's kind and colors.
+- 120 saves from random play in the version before hints went to the selected ring (8efd6c9), and
+  120 from this one. Each came back to the same screen.
+- Odd names for the home directory and the word file, a linked progress folder, a pipe in place of
+  the save or the lock, a limit on file size, and 40 kills just after a key.
+- Word files with comments, headings, numbers, phrases and other separators.
+
+### For the owner to decide
+These are in addition to the six above. The worst is first.
+1. **Deleting the lock can lose stars, with no warning.** Start a game and press Ctrl-Z. A second one
+   says that another game is running, so take `built-in.lock` for a leftover, and delete it. Start
+   again, win two levels and quit, and then close the first terminal. The next run has no stars: the
+   forgotten game wrote its old progress over them, though nothing was played in it. README.md
+   doesn't mention the lock. Should it warn against this, or should a game leave a newer save alone?
+2. **Only the ASCII comma separates words.** README.md just says "commas". `苹果树，香蕉皮，西瓜汁，葡萄干`
+   and `りんご、みかん、ぶどう、いちご` are each one entry, so those files are refused. With the Arabic `،`,
+   each word before a comma is left out. The game does list them, as "not all letters". Should those
+   commas count?
+3. **A comment, a heading or a phrase becomes words.** `# my list of farm words` put LIST and FARM
+   into a puzzle, the heading `word,count` put COUNT among the fruit, and `polar bear` is two words.
+   That follows README.md, but nothing tells the player.
+4. **`kill -9` can lose the last tenth of a second, and a hint with it.** Press Up and at once h, and
+   kill the game within 30 ms of seeing the hint. The next run had Hints 0, in 20 of 20 tries, and
+   in none of 10 after 150 ms. Ctrl-Z in that moment holds the save back until the game runs again.
+   README.md says that progress comes back after a kill, and doesn't give this limit.
