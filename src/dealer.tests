@@ -146,6 +146,14 @@ test "SIT and TOT are dealt, though their only unsolved start is rude" {
   expect start_of("sit tot", seed: each(0..5)) == "SOT TIT"
 }
 
+test "PET and COW never start as POW and CET, since POW is rude backward" {
+  expect start_of("pet cow", seed: each(0..100)) is "CEW POT" | "COT PEW"
+}
+
+test "POT and COW are dealt, though their only unsolved start is rude backward" {
+  expect start_of("pot cow", seed: each(0..5)) == "COT POW"
+}
+
 test "the rings of a built-in puzzle never have the letters of a rude word" {
   set_time_limit(120s)
   dictionary = Frozen.of(Dictionary.built_in())
