@@ -39,7 +39,7 @@ pub fn deal(dictionary: Frozen<Dictionary>, level: Level, edit rng: Rng) -> Puzz
 
   // The puzzle is judged by all the words, and not just by those that were planned.
   claim if result is some(dealt) { identical(dealt.dictionary, dictionary) }
-  claim if result is some(dealt) and dictionary.is_built_in { rude.never_shows(dealt) }
+  claim if result is some(dealt) and dictionary.is_built_in { rude.never_shows_either_way(dealt) }
 
   candidates = dictionary.of_length(level.rings)
   if candidates.size < level.spokes { return none }
@@ -62,13 +62,13 @@ pub fn deal(dictionary: Frozen<Dictionary>, level: Level, edit rng: Rng) -> Puzz
 // toward one a word at a time. It keeps changes that are merely no worse, to get out of dead ends.
 fn improved(take start: Puzzle, candidates: [Word], edit rng: Rng) -> Puzzle {
   proved require not start.wins_at(start.position)
-  proved require if start.dictionary.is_built_in { rude.never_shows(start) }
+  proved require if start.dictionary.is_built_in { rude.never_shows_either_way(start) }
   proved require every word in candidates {
     word.size == start.position.size and start.dictionary.words.has(word)
   }
 
   claim not result.wins_at(result.position) and identical(result.dictionary, start.dictionary)
-  claim if result.dictionary.is_built_in { rude.never_shows(result) }
+  claim if result.dictionary.is_built_in { rude.never_shows_either_way(result) }
 
   var best = start
   for _ in 0..max_changes {

@@ -57,7 +57,11 @@ test "a word that shows from the start is a worse flaw than being one turn from 
 // How many rude words show, how many of the file's, and whether one turn would win. Less is better,
 // and the earlier ones matter more.
 fn faults(words: Set<List<Char>>, take letters: model.Letters) -> (Int, Int, Bool) {
-  rude_count = letters.count(spoke => rude.words.has(spoke) and not words.has(spoke))
+  unlisted = rude.words.difference(words)
+  rude_count = letters.count(spoke => {
+    not words.has(spoke) and (unlisted.has(spoke) or unlisted.has(spoke.reversed()))
+  })
+
   start = Model { words, letters }
   (rude_count, start.word_count(), start.fewest_turns() == 1)
 }
@@ -73,7 +77,9 @@ test "three words get the best of all their scrambles, unless every one is solve
 
 test "three words get the best of all their scrambles where many are rude, or are listed as words" {
   var rng = random.new(each(0..60))
-  sources = each("ASS TIT", "FAG CUM WOP", "TITS SHIT").words().map(word => word.char_list())
+  sources = each("ASS TIT", "FAG CUM WOP", "TITS SHIT", "GAF MUC POW", "POW WOP")
+    .words()
+    .map(word => word.char_list())
   rings = sources[0].size
   var words = Set<List<Char>>()
   while words.size < 3 {
@@ -154,15 +160,20 @@ test "POT and COW are dealt, though their only unsolved start is rude backward" 
   expect start_of("pot cow", seed: each(0..5)) == "COT POW"
 }
 
-test "the rings of a built-in puzzle never have the letters of a rude word" {
+test "the rings of a built-in puzzle never have the letters of a rude word, in either order" {
   set_time_limit(120s)
   dictionary = Frozen.of(Dictionary.built_in())
   var rng = random.new(1)
   for level in levels(dictionary.value) {
-    for _ in 0..100 {
+    forward = rude.words.keys().filter(word => word.size == level.rings)
+    banned = forward + forward.map(word => word.reversed())
+
+    // Short words are much the likeliest to turn up.
+    deals = if level.rings == 3 { 500 } else { 100 }
+    for _ in 0..deals {
       puzzle = deal(dictionary, level, edit rng) else panic("nothing was dealt")
-      for word in rude.words {
-        if word.size != level.rings { continue }
+      expect puzzle.lit_count() == 0
+      for word in banned {
         expect any ring in 0..word.size { puzzle.words.all(dealt => dealt[ring] != word[ring]) }
       }
     }

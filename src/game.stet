@@ -46,6 +46,9 @@ pub type Game {
 pub fn Game.new(take words: Frozen<Dictionary>, seed: Int) -> Game? {
   claim if result is some(started) { not started.is_won() and started.round().turns() == 0 }
   claim if result is some(started) { identical(started.dictionary, words) }
+  claim if result is some(started) and words.is_built_in {
+    every round in started.rounds { rude.never_shows_either_way(round.puzzle) }
+  }
 
   var rng = random.new(seed), rounds = List<Round>()
   for level in dealer.levels(words.value) {
@@ -97,6 +100,9 @@ pub fn Game.deal(edit self, level: Int) {
   claim @level == level and not @is_won()
   claim @round().turns() == 0 and @round().last_hint is none
   claim rude.count_showing(@round().puzzle) <= rude.count_showing((old @rounds)[level].dealt)
+  claim if @dictionary.is_built_in and not identical(@round().puzzle, (old @rounds)[level].dealt) {
+    rude.never_shows_either_way(@round().puzzle)
+  }
 
   // With an odd word file the dealer can be unlucky, and then the level's last deal is used again.
   // It's the same puzzle, so it keeps its hints.

@@ -15,6 +15,19 @@ pub spec fn never_shows(puzzle: Puzzle) -> Bool {
   }
 }
 
+// Nor does any spoke when it's read from the rim inward, as people read those at the top and left.
+pub spec fn never_shows_backward(puzzle: Puzzle) -> Bool {
+  every offsets: [Int] {
+    if offsets.size == puzzle.position.size {
+      every spoke in 0..puzzle.words.size { not words.has(puzzle.spells(offsets, spoke).reversed()) }
+    }
+  }
+}
+
+pub spec fn never_shows_either_way(puzzle: Puzzle) -> Bool {
+  never_shows(puzzle) and never_shows_backward(puzzle)
+}
+
 pub fn can_show(puzzle: Puzzle) -> Bool {
   claim result or never_shows(puzzle)
 
