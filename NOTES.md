@@ -17,13 +17,14 @@
 6. What I see is the puzzle: every letter shows on its own ring and spoke, a spoke is lit
    exactly when it's a word, and the marked ring is the one that the arrows will turn.
 7. What I'm told is true: a hint names the turn that it made, and no win takes fewer turns than par.
-8. With the built-in words, no turning of the rings spells a word of the rude list on a spoke.
+8. With the built-in words, no turning of a newly dealt puzzle spells a word of the rude list on a
+   spoke, in either direction.
 9. Every entry of my file is either in the dictionary or counted as left out.
 10. I come back to exactly the progress that I left, and a level's stars never go down.
 11. Undo exactly reverses a turn, and no use of undo, restart or quitting gets more than one star
     for a puzzle that had a hint. That holds within each game, and across the runs that save.
 12. Whatever a save holds, the puzzle that I get from it keeps every rule of a dealt one, and its par
-    and hints are true.
+    and hints are true. The one exception is that it may spell a rude word backward.
 
 ## Other rules
 - The rings lock at a win, so that a held key can't run past it.
@@ -45,6 +46,8 @@
   unsolved with as few lit spokes as were found, subject to the rule on rude starts.
 - With a word file, a rude start is worse than any number of lit spokes, or a win that's one turn
   away. If every unsolved start that was found is rude, one with the fewest rude spokes is dealt.
+- A file that lists a rude word excuses it in both directions. One that lists it backward, as with
+  POW, only excuses that lit spoke.
 - If a later deal has more rude spokes than the level's last puzzle had, that one is dealt again.
 - The rude list also has milder and sexual words, such as DAMN and SEX. It leaves out everyday words
   that are seldom meant rudely, such as HOE and NIP.
@@ -84,8 +87,8 @@
 - A word list keeps the levels of its first save, even if it's one whose levels depend on luck.
 - A file that has just the built-in words is a word list, with progress of its own.
 - A save is damaged unless play could have led to it. Its puzzles must have distinct words of the
-  list, be of the list's levels, start unsolved and keep rule 8. How well they're scrambled isn't
-  judged, since the dealer only does its best there.
+  list, be of the list's levels, start unsolved and keep rule 8 from the center outward. How well
+  they're scrambled isn't judged, since the dealer only does its best there.
 - A save from before hints went to the selected ring still opens, and shows the hint that it had.
 - Each damaged save gets a name of its own. One that can't be set aside, or that can't be read, is
   never written over. Only the game that may save sets one aside.

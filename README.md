@@ -29,8 +29,9 @@ for the ring that you picked, it goes clockwise.
 A win earns three stars in par with no hints, two in more turns with no hints, and one with any hint.
 Each level keeps its best. u and r lower the count of turns, but a hint stays with its puzzle.
 
-With the built-in words, no turning of the rings spells an obscenity or a slur from the list in
-src/rude.txt. Only a whole spoke counts, read from the center outward.
+With the built-in words, no turning of a new puzzle spells an obscenity or a slur from the list in
+src/rude.txt, forward or backward. Only a whole spoke counts. A puzzle that an earlier version saved
+comes back as you left it, even if it can spell one backward.
 
 ## Your progress
 Progress saves itself as you play, in the folder `.spinning-letter-rings` in your home directory, and
@@ -61,7 +62,7 @@ come from standard input.
 
 With a word file, only a puzzle's start is kept free of rude words, so a turn may still spell one.
 Even the start can be rude, if the dealer finds no other that's unsolved, as with just "sit tot".
-A word that your file lists is never rude.
+A word that your file lists is never rude, and nor is a lit spoke.
 
 A ring holds one character, and case ignores the language:
 - Most Hindi words and many Thai ones are left out, since their vowel signs and tone marks are
@@ -73,8 +74,9 @@ A ring holds one character, and case ignores the language:
 - Every puzzle has a winning position, however its rings have been turned.
 - No puzzle is solved when it's dealt. That's checked on every deal: the dealer tests each
   scramble, and drops those that are.
-- With the built-in words, no position of any puzzle spells a word of the rude list. That's checked
-  on every deal too.
+- With the built-in words, no position of a new puzzle spells a word of the rude list, in either
+  direction. That's checked on every deal too. If the dealer found no puzzle, you'd get the level's
+  last one again. That it does find one is only tested.
 - The game is won exactly when every spoke is in the dictionary that the game was started with,
   planned words or not. That holds for every deal, at every level.
 - Before a win, a turn carries the selected ring's letters one spoke around, the way that was asked,
@@ -97,7 +99,7 @@ A ring holds one character, and case ignores the language:
   always open is only tested.
 - These rules hold in a game that comes from a save, even an edited one, though the stars and the
   count of hints that it starts with are taken on trust. Every load checks that no deal is already
-  solved, and that no built-in one can spell a rude word.
+  solved, and that no built-in one can spell a rude word from the center outward.
 - The search for the nearest win always ends, and can't panic unless the stack runs out.
 - Every entry that's found in a word file is either in the dictionary or counted as left out.
   Finding the entries, and judging which are words, are only tested.

@@ -86,7 +86,8 @@ fn improved(take start: Puzzle, candidates: [Word], edit rng: Rng) -> Puzzle {
   best
 }
 
-// A puzzle from a save. Returns none if it's one that `deal` could never have dealt.
+// A puzzle from a save. Returns none if it's one that could never have been dealt. Earlier versions
+// dealt some that can spell a rude word backward, and their saves have to open.
 pub fn redeal(dictionary: Frozen<Dictionary>, words: [Word], position: Position) -> Puzzle? {
   claim if result is some(dealt) { not dealt.wins_at(dealt.position) }
   claim if result is some(dealt) { identical(dealt.dictionary, dictionary) }
@@ -99,12 +100,16 @@ pub fn redeal(dictionary: Frozen<Dictionary>, words: [Word], position: Position)
   if not is_puzzle or Set.of(words).size < words.size { return none }
 
   puzzle = Puzzle.new(dictionary, words, position)
-  if may_be_dealt(puzzle) { puzzle } else { none }
+  if may_be_played(puzzle) { puzzle } else { none }
 }
 
 // A word file may leave no way around a rude word, so there it's only a flaw.
-fn may_be_dealt(puzzle: Puzzle) -> Bool {
+fn may_be_played(puzzle: Puzzle) -> Bool {
   not puzzle.is_solved() and not (puzzle.dictionary.is_built_in and rude.can_show(puzzle))
+}
+
+fn may_be_dealt(puzzle: Puzzle) -> Bool {
+  may_be_played(puzzle) and not (puzzle.dictionary.is_built_in and rude.can_show_backward(puzzle))
 }
 
 // Rude spokes, lit spokes, and being too easy. Each is worse than any amount of those after it.

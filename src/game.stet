@@ -37,7 +37,8 @@ pub type Game {
   claim every round in @rounds { identical(round.puzzle.dictionary, @dictionary) }
   claim every method { identical(@dictionary, old @dictionary) }
 
-  // With the built-in words, no turning of the rings spells a rude word.
+  // With the built-in words, no turning of the rings spells a rude word from the center outward.
+  // Backward, that only holds of new deals, since a puzzle may come from an early save.
   claim if @dictionary.is_built_in {
     every round in @rounds { rude.never_shows(round.puzzle) }
   }

@@ -19,7 +19,9 @@ pub spec fn never_shows(puzzle: Puzzle) -> Bool {
 pub spec fn never_shows_backward(puzzle: Puzzle) -> Bool {
   every offsets: [Int] {
     if offsets.size == puzzle.position.size {
-      every spoke in 0..puzzle.words.size { not words.has(puzzle.spells(offsets, spoke).reversed()) }
+      every spoke in 0..puzzle.words.size {
+        not words.has(puzzle.spells(offsets, spoke).reversed())
+      }
     }
   }
 }
@@ -34,11 +36,21 @@ pub fn can_show(puzzle: Puzzle) -> Bool {
   words.any(word => puzzle.can_spell(word))
 }
 
-// The spokes that are rude as the rings stand. A word that the player's file lists never is.
+pub fn can_show_backward(puzzle: Puzzle) -> Bool {
+  claim result or never_shows_backward(puzzle)
+
+  words.any(word => puzzle.can_spell(word.reversed()))
+}
+
+// The spokes that are rude in either direction, as the rings stand. A lit spoke never is, and nor
+// is a word that the player's file lists.
 pub fn count_showing(puzzle: Puzzle) -> Int {
   var count = 0
   for spoke in 0..puzzle.spoke_count() {
-    if words.has(puzzle.reading(spoke)) and not puzzle.is_lit(spoke) { count += 1 }
+    outward = puzzle.reading(spoke)
+    inward = outward.reversed()
+    is_rude = words.has(outward) or (words.has(inward) and not puzzle.dictionary.has(inward))
+    if is_rude and not puzzle.is_lit(spoke) { count += 1 }
   }
 
   count

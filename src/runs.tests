@@ -1,5 +1,6 @@
 // Runs the real main again and again on one simulated machine, to see what each run leaves for the
 // next.
+import codec
 import extra/tui { Frame }
 import server/scenarios {
   HostProcess, becomes_true, read_file_bytes, set_disk_fault, start_command, wait, write_file,
@@ -46,6 +47,11 @@ fn Run.frame(self) -> Frame {
 
 fn Run.screen(self) -> Text { @frame().text() }
 fn Run.shows(self, text: Str) -> Bool { @screen().contains(text) }
+
+fn Run.can_spell(self, word: Str) -> Bool {
+  (spokes, letters) = (read_list(@frame()), word.char_list())
+  every ring in 0..letters.size { spokes.any(spoke => spoke.letters[ring] == letters[ring]) }
+}
 
 // Returns the screen once a ring has had time to land.
 fn Run.press(self, keys: Str) -> ignorable Text {
@@ -130,6 +136,43 @@ test "every level is as it was left, however the run ended" with scenarios {
     expect second.screen() == eleventh
     expect read_list(second.frame()).all(spoke => spoke.marked == [1])
     expect second.press("+") == twelfth and second.press("u") == dealt
+  })
+}
+
+// This was written before the dealer looked for rude words backward. Level 1 has a star, and level
+// 12 shows a hint. It was left at level 2, whose PAN, NOR and LOW can be turned to spell POW.
+const early_save =
+  "82ad17447cac0738147e5970671c74767cc47f3df60102a202310c071801c08d5a02c0865c430003010201644353"
+    + "554e43464947434c454443414e590001a102310c071801c08d5a43030405000066434e4f52434f46464354554243"
+    + "4c49454350414e434c4f57000060430005070000684341495243524f42434855454354554243454c4d4341544543"
+    + "52554243534147000060440300030200006444434f5354444d45414c44464f4f44444d4144450000604402040100"
+    + "0000664457414c4b44484f5045444e454152444d414c45444449525444464f414d00006045020300020300006445"
+    + "52414e434845485552525945534b494c4c455748414c450000604403030702000068444245415444524f4f54444c"
+    + "4f5645444e4f5445444152454144474541524445414348444f56454e0000604601000302000300006446434c4556"
+    + "455246474152414745464c4553534f4e46415254495354000060450300000204000066454549474854454c455645"
+    + "4c45434c45415245434142494e45475549444545534d454c4c00006045070202060000006845545241494e45544f"
+    + "574552455452554e4b45444149535945464c4f4f4445544f54414c4553544f524545535455445900006046040002"
+    + "0202030000664643484f49434546434f554e54594653494c454e544648454c4d455446445241474f4e4650494c4c"
+    + "4f570000a102310c071800c08d5a4600060206010101016846445249564552464e4f544943454653484f57455246"
+    + "5354524f4e47464c495354454e4653484f56454c46454e47494e4546524942424f4e01f70280b3"
+
+test "an early save comes back as it was left, though it can spell a rude word backward"
+    with scenarios {
+  on_a_machine(() => {
+    file = codec.from_hex(early_save) else panic("it isn't hex")
+    write_file("{save_folder}/built-in.save", file)
+    first = Run.new()
+    expect ["Level 2 of 12", "Turns 1,", "Stars 1 of 36"].all(text => first.shows(text))
+    expect first.can_spell("POW") and not first.shows("damaged")
+
+    // A game saves as it opens, so this shows that every level is as it was.
+    expect read_file_bytes("{save_folder}/built-in.save") == file
+    screen = first.press(right)
+    first.quit()
+
+    second = Run.new()
+    expect second.screen() == screen and second.can_spell("POW")
+    expect second.press("nn").contains("Turns 0,") and not second.can_spell("POW")
   })
 }
 
