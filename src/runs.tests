@@ -3,11 +3,13 @@
 import codec
 import extra/tui { Frame }
 import server/scenarios {
-  HostProcess, becomes_true, read_file_bytes, set_disk_fault, start_command, wait, write_file,
+  HostProcess, becomes_true, read_file_bytes, remove_file, set_disk_fault, start_command, wait,
+  write_file,
 }
+import ./dictionary { Dictionary, spell }
 import ./helpers { save_folder }
 import ./main
-import ./model { Model, turned }
+import ./model { Model }
 import ./screen { read_list }
 
 const up = "\x1b[A"
@@ -65,7 +67,7 @@ fn Run.quit(self) {
   expect @process.wait_for_exit(5s) == 0
 }
 
-// Wins in the fewest turns with the arrows, where there are only these two words.
+// Wins in the fewest turns with the arrows, where there are only these words.
 fn Run.win(self, words: Str) -> ignorable Text {
   var model = Model {
     words: Set.of(words.words().map(word => word.char_list())),
@@ -73,10 +75,10 @@ fn Run.win(self, words: Str) -> ignorable Text {
   }
 
   for ring in 0..model.ring_count() {
-    after = Model { ..model, letters: turned(model.letters, ring, is_clockwise: true) }
-    if after.fewest_turns() < model.fewest_turns() {
-      @press(down.repeat(3) + up.repeat(ring) + right)
-      model = after
+    model.selected = ring
+    while model.is_hint_clockwise() is some(is_clockwise) {
+      @press(down.repeat(3) + up.repeat(ring) + if is_clockwise { right } else { left })
+      model.turn(is_clockwise)
     }
   }
 
@@ -242,6 +244,34 @@ test "a second game with the same words starts from the progress, and saves noth
     third.win("CAT DOG")
     third.quit()
     expect Run.new("cat").shows("Stars 3 of 3")
+  })
+}
+
+test "a forgotten game leaves alone the stars that were won after its lock was deleted"
+    with scenarios {
+  words = Dictionary.built_in().words.map(word => spell(word)).join(" ")
+  on_a_machine(() => {
+    forgotten = Run.new()
+    remove_file("{save_folder}/built-in.lock")
+    second = Run.new()
+    for _ in 0..2 {
+      second.win(words)
+      second.press("\r")
+    }
+
+    second.quit()
+    match each(0..4) {
+      0 => forgotten.process.signal(:hup)
+      1 => forgotten.process.close_input()
+      2 => forgotten.quit()
+      else => {
+        expect forgotten.press(up).contains("Another game has saved")
+        forgotten.quit()
+      }
+    }
+
+    expect forgotten.process.wait_for_exit(5s) is not none
+    expect Run.new().shows("Stars 6 of 36")
   })
 }
 
