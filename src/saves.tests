@@ -1,4 +1,5 @@
 import ./helpers { disk_with_home, env_with_home, save_folder }
+import ./progress { SavedLevel }
 
 with Env = env_with_home(), Fs, Disk, FileInfo, FileControl = disk_with_home()
 
@@ -105,4 +106,68 @@ test "a second game with the same words gets the progress, but no slot" {
   Fs.files[path_of("save")] = [1]
   expect open_cat_dog().troubles == [:damaged, :in_use] and Fs.files[path_of("save")] == [1]
   expect first.slot is not none
+}
+
+fn progress_with(hints: Int) -> Progress {
+  level = SavedLevel {
+    words: ["CAT".char_list(), "DOG".char_list()],
+    dealt: [1, 0, 0],
+    turns: [],
+    selected: 0,
+    hints,
+    shows_hint: false,
+    best: 0,
+  }
+
+  Progress { level: 0, levels: [level] }
+}
+
+// Starts a game as a player would who takes the lock for a leftover.
+fn slot_by_force() -> Slot {
+  io.remove("{folder_path()}/{name_for(cat_dog)}.lock")
+  Opened { slot: some(slot), .. } = open_cat_dog() else panic("it can't save")
+  slot
+}
+
+fn Slot.saves(edit self, hints: Int) -> Bool {
+  @save(progress_with(hints)) catch _ { return false }
+  true
+}
+
+type Step = start | save(u8) | remove_save
+
+// What has happened to the save since a game last read or wrote it.
+type Standing = current | behind | stopped
+
+test "a game saves until it finds that another has, and never after that" (steps: List<Step>) {
+  run_as_written()
+  var slots: List<Slot> = [slot_by_force(), slot_by_force()]
+  var standings: List<Standing> = [:current, :current], saved: Progress? = none
+  for number, step in steps {
+    match step {
+      :start => {
+        slots.push(slot_by_force())
+        standings.push(:current)
+      }
+      :save(choice) => {
+        game = choice % slots.size
+        if standings[game] is :behind and saved is not none { standings[game] = :stopped }
+        expect slots[game].saves(hints: number) == (standings[game] is not :stopped)
+        if standings[game] is not :stopped {
+          saved = progress_with(hints: number)
+          for edit standing in standings {
+            if standing is :current { standing = :behind }
+          }
+
+          standings[game] = :current
+        }
+      }
+      :remove_save => {
+        _ = Fs.files.swap_remove(path_of("save"))
+        saved = none
+      }
+    }
+
+    expect peek(Frozen.of(cat_dog)).map(game => Progress.of(game)) == saved
+  }
 }
