@@ -20,7 +20,8 @@
 8. With the built-in words, no turning of a newly dealt puzzle spells a word of the rude list on a
    spoke, in either direction.
 9. Every entry of my file is either in the dictionary or counted as left out.
-10. I come back to exactly the progress that I left, and a level's stars never go down.
+10. I come back to exactly the progress that was last saved, even by an earlier version. A level's
+    stars never go down, and a game never writes over progress that another has saved since.
 11. Undo exactly reverses a turn, and no use of undo, restart or quitting gets more than one star
     for a puzzle that had a hint. That holds within each game, and across the runs that save.
 12. Whatever a save holds, the puzzle that I get from it keeps every rule of a dealt one, and its par
@@ -95,4 +96,10 @@
 - A message about saving has its own line above the usual one, until any key at all.
 - A save that fails during play is said once, and is tried again at each change and at the end. If
   the last save is the first to fail, that's said on standard error, and the exit code is as usual.
+- A game finds that another has saved when it next tries to, at a change or at its end. It goes by
+  what the save holds, so a different save that's copied in counts too. A save that's removed or
+  damaged during play doesn't, and is written again.
+- If a deleted lock lets two games run, the first to save a change is the one that goes on saving.
+- A save waits a second for one that any other game has under way, and then fails. It also fails if
+  the folder has been moved away.
 - The game makes its own folder, but never a missing home directory.

@@ -12,7 +12,7 @@ import ./dictionary { Dictionary, SavedAsUtf16, WordFile, max_letters, min_lette
 import ./game { Game }
 import ./left_out { LeftOut }
 import ./progress { Progress }
-import ./saves { Opened, Slot, Trouble }
+import ./saves { Opened, Slot }
 import ./view
 import ./wheel
 
@@ -33,38 +33,36 @@ fn resume_and_play(fresh: Game, opening_message: Text?) -> ui.Ending {
   for trouble in troubles { app.warn(trouble.message) }
 
   look: wheel.Look = if ScreenIo.palette() is :ansi256 | :true_color { :bands } else { :dots }
-  if slot is some(held) { return play_and_save(edit app, held, look) }
+  if take slot is some(held) { return play_and_save(edit app, held, look) }
   ui.run(edit app, (edit draft, edit provider) => with ui.View = edit provider {
     view.show(edit draft, look)
   })
 }
 
-fn play_and_save(edit app: view.App, slot: Slot, look: wheel.Look) -> ui.Ending {
-  (posted, failed) = (tasks.Notify.new(), tasks.Notify.new())
-  with Outbox = Mail.new(Progress.of(app.current), posted, failed) {
+fn play_and_save(edit app: view.App, take slot: Slot, look: wheel.Look) -> ui.Ending {
+  (posted, noted) = (tasks.Notify.new(), tasks.Notify.new())
+  with Outbox = Mail.new(Progress.of(app.current), posted, noted) {
     // This keeps the first deals, and finds out before the first screen whether saving works.
-    autosave.save(slot, Progress.of(app.current))
-    pass_on_warning(edit app)
+    autosave.save(edit slot, Progress.of(app.current))
+    app.note_trouble(Outbox.last_trouble())
 
-    options = ui.Options { redraw_on: failed }
-    ending = tasks.cancel_when(
+    options = ui.Options { redraw_on: noted }
+    ending = tasks.cancel_when_with(
+      edit slot,
       () => ui.run(edit app, options, (edit draft, edit provider) => with ui.View = edit provider {
         // The timer makes this an event of its own. A key's would clear the warning unseen.
-        if Outbox.has_warning() and ui.after("warning", 1ms) { pass_on_warning(edit draft) }
+        trouble = Outbox.last_trouble()
+        if trouble != draft.trouble and ui.after("trouble", 1ms) { draft.note_trouble(trouble) }
         view.show(edit draft, look)
         Outbox.post(Progress.of(draft.current))
       }),
-      () => autosave.keep_saving(slot, posted),
+      (edit lent) => autosave.keep_saving(edit lent, posted),
     )
 
-    is_saved = autosave.save(slot, Progress.of(app.current))
-    if not is_saved and Outbox.take_warning() { Log.line("rings: can't save your progress.") }
+    is_saved = autosave.save(edit slot, Progress.of(app.current))
+    if not is_saved and app.trouble is none { Log.line("rings: can't save your progress.") }
     ending
   }
-}
-
-fn pass_on_warning(edit app: view.App) {
-  if Outbox.take_warning() { app.warn(Trouble.cant_save.message) }
 }
 
 // Takes over the terminal, plays until the view ends, and then puts the terminal back. The saves

@@ -329,6 +329,19 @@ test "a save that fails during play is said once, and is tried again" with scena
   })
 }
 
+test "a slow disk isn't taken for a failing one" with scenarios {
+  on_a_machine(() => {
+    first = Run.new("frog")
+    set_disk_fault(:slow(3s))
+    first.press("h")
+    wait(20s)
+    expect first.shows("Hints 1") and not first.shows("can't save")
+    set_disk_fault(:ok)
+    first.process.signal(:kill)
+    expect first.process.wait_for_exit(5s) is not none and Run.new("frog").shows("Hints 1")
+  })
+}
+
 test "a full disk is said on the first screen, and leaves the old save" with scenarios {
   on_a_machine(() => {
     first = Run.new("cat")

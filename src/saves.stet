@@ -13,10 +13,22 @@ pub table Trouble | message: Str {
   cant_read       | "This game can't read your progress, so it can't save either."
   cant_save       | "This game can't save your progress."
   in_use          | "Another game is running with these words, so this one won't save."
+  overtaken       | "Another game has saved newer progress, so this one won't save."
 }
 
-// The right to write one list's save, which lasts until this is dropped.
-pub type Slot { folder: io.Folder, name: Text, _lock: io.File }
+// Another game may be suspended halfway through a save, and then it won't finish.
+const max_wait = 1s
+
+// The right to write one list's save. The player can delete the lock, so the right lasts until this
+// is dropped or another game has saved.
+pub type Slot {
+  name: Text,
+  _lock: io.File,
+  // What this game last read from the save, and then tried to write. A failure may leave either.
+  last_read: Progress?,
+  last_tried: Progress? = none,
+  is_overtaken: Bool = false,
+}
 
 // There's no game if none was saved, and no slot if this run mustn't save.
 pub data Opened { game: Game? = none, slot: Slot? = none, troubles: List<Trouble> = [] }
@@ -46,7 +58,8 @@ pub fn open(words: Frozen<Dictionary>) -> Opened {
   }
 
   some(held) = take lock else return Opened { game, troubles }
-  Opened { game, slot: Slot { folder, name, _lock: held }, troubles }
+  slot = Slot { name, _lock: held, last_read: game.map(saved => Progress.of(saved)) }
+  Opened { game, slot, troubles }
 }
 
 // The saved game, if there's a sound one. This changes nothing, and takes no lock.
@@ -54,7 +67,30 @@ pub fn peek(words: Frozen<Dictionary>) -> Game? {
   load(io.Folder.open_to_read(folder_path()), name_for(words.value), words) catch _ { none }
 }
 
-pub fn Slot.save(self, progress: Progress) { @folder.save("{@name}.save", progress.to_file()) }
+// Fails with a Trouble.
+pub fn Slot.save(edit self, progress: Progress) {
+  if not @is_overtaken {
+    @save_unless_overtaken(progress) catch _ { fail Trouble.cant_save }
+  }
+
+  if @is_overtaken { fail Trouble.overtaken }
+}
+
+fn Slot.save_unless_overtaken(edit self, progress: Progress) {
+  // The folder is opened afresh, since the next run won't look in one that has been moved. Its lock
+  // keeps other games from saving between the read and the write, and isn't a file to delete.
+  folder = io.Folder.open_to_edit(folder_path())
+  _turn = folder.lock(wait: max_wait)
+
+  found = read_progress(folder, @name) catch Damaged(_) { none }
+  if found is not none and found != @last_read and found != @last_tried {
+    @is_overtaken = true
+    return
+  }
+
+  (@last_read, @last_tried) = (found, progress)
+  folder.save("{@name}.save", progress.to_file())
+}
 
 // A sum doesn't depend on the order of the words, and is much quicker than sorting a million.
 fn name_for(words: Dictionary) -> Text {
@@ -84,9 +120,14 @@ fn locked(folder: io.Folder, name: Str) -> io.File {
 type Damaged {}
 
 // Returns none if nothing has been saved.
-fn load(folder: io.Folder, name: Str, words: Frozen<Dictionary>) -> Game? {
+fn read_progress(folder: io.Folder, name: Str) -> Progress? {
   file = folder.read("{name}.save") catch io.Error { reason: :missing, .. } { return none }
   saved = Progress.from_file(file) else fail Damaged {}
+  saved
+}
+
+fn load(folder: io.Folder, name: Str, words: Frozen<Dictionary>) -> Game? {
+  saved = try read_progress(folder, name)
   game = saved.resume(words, Random.below(Int.max_value())) else fail Damaged {}
   game
 }

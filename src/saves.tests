@@ -9,12 +9,16 @@ fn path_of(ending: Str) -> Text { "{save_folder}/{name_for(cat_dog)}.{ending}" }
 
 fn open_cat_dog() -> Opened { open(Frozen.of(cat_dog)) }
 
+fn open_slot() -> Slot {
+  Opened { slot: some(slot), .. } = open_cat_dog() else panic("it can't save")
+  slot
+}
+
 // Wins by a hint, saves, and lets the lock go.
 fn save_a_win() -> ignorable Progress {
   var game = Game.new(Frozen.of(cat_dog), seed: 1) else panic("nothing was dealt")
   game.take_hint()
-  opened = open_cat_dog()
-  slot = opened.slot else panic("it can't save")
+  var slot = open_slot()
   slot.save(Progress.of(game))
   Progress.of(game)
 }
@@ -125,8 +129,7 @@ fn progress_with(hints: Int) -> Progress {
 // Starts a game as a player would who takes the lock for a leftover.
 fn slot_by_force() -> Slot {
   io.remove("{folder_path()}/{name_for(cat_dog)}.lock")
-  Opened { slot: some(slot), .. } = open_cat_dog() else panic("it can't save")
-  slot
+  open_slot()
 }
 
 fn Slot.saves(edit self, hints: Int) -> Bool {
@@ -170,4 +173,44 @@ test "a game saves until it finds that another has, and never after that" (steps
 
     expect peek(Frozen.of(cat_dog)).map(game => Progress.of(game)) == saved
   }
+}
+
+test "a save that failed at any step isn't taken for another game's" {
+  run_as_written()
+  var slot = open_slot()
+  expect slot.saves(hints: 1)
+  for hints in [2, 3] {
+    Fs.failing_changes = [each(0..8)]
+    _ = slot.saves(hints)
+  }
+
+  Fs.failing_changes = []
+  expect slot.saves(hints: 4) and open_cat_dog().progress() == progress_with(hints: 4)
+}
+
+test "a game goes on saving if its save is damaged, or another game only opened it" {
+  run_as_written()
+  var slot = open_slot()
+  expect slot.saves(hints: 1)
+  if each(true, false) {
+    Fs.files[path_of("save")] = [1]
+  } else {
+    var other = slot_by_force()
+    expect other.saves(hints: 1)
+  }
+
+  expect slot.saves(hints: 2) and open_cat_dog().progress() == progress_with(hints: 2)
+}
+
+test "a save fails while another is stuck halfway or the folder is moved, and works afterward" {
+  run_as_written()
+  var slot = open_slot()
+  stuck = io.lock("{folder_path()}/")
+  expect slot.save(progress_with(hints: 1)) fails :cant_save
+  _ = take stuck
+
+  io.rename(folder_path(), "/home/ann/moved")
+  expect slot.save(progress_with(hints: 1)) fails :cant_save
+  io.rename("/home/ann/moved", folder_path())
+  expect slot.saves(hints: 1)
 }

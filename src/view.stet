@@ -5,6 +5,7 @@ import extra/tui { Run, Style }
 import ./game { Game }
 import ./puzzle { Turn }
 import ./round { Round, Stars, max_stars }
+import ./saves { Trouble }
 import ./wheel { Look, Spin }
 
 const frame_time = 25ms
@@ -25,6 +26,8 @@ pub type App {
   opening_message: Text?,
   // What has gone wrong with saving. These go above the message, until the next key.
   warnings: List<Text> = [],
+  // Why progress isn't being saved, if it isn't.
+  pub readonly trouble: Trouble? = none,
   // n was pressed once, and a second one gives the puzzle up.
   is_confirming: Bool = false,
   spin: Spin? = none,
@@ -35,6 +38,11 @@ pub fn App.new(take current: Game, take opening_message: Text? = none) -> App {
 }
 
 pub fn App.warn(edit self, warning: Str) { @warnings.push(warning) }
+
+pub fn App.note_trouble(edit self, trouble: Trouble?) {
+  @trouble = trouble
+  if trouble is some(reason) { @warn(reason.message) }
+}
 
 fn App.turned(edit self, turn: Turn?) {
   if turn is some(made) { @spin = Spin { turn: made } }
