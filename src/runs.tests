@@ -3,8 +3,8 @@
 import codec
 import extra/tui { Frame }
 import server/scenarios {
-  HostProcess, becomes_true, read_file_bytes, remove_file, set_disk_fault, start_command, wait,
-  write_file,
+  HostProcess, becomes_true, main_host, read_file_bytes, remove_file, set_disk_fault, start_command,
+  wait, write_file,
 }
 import ./dictionary { Dictionary, spell }
 import ./helpers { save_folder }
@@ -16,6 +16,9 @@ const up = "\x1b[A"
 const down = "\x1b[B"
 const right = "\x1b[C"
 const left = "\x1b[D"
+
+const cant_save = "This game can't save your progress."
+const built_in_save = "{save_folder}/built-in.save"
 
 fn on_a_machine(story: fn()) {
   scenarios.run(
@@ -162,13 +165,13 @@ test "an early save comes back as it was left, though it can spell a rude word b
     with scenarios {
   on_a_machine(() => {
     file = codec.from_hex(early_save) else panic("it isn't hex")
-    write_file("{save_folder}/built-in.save", file)
+    write_file(built_in_save, file)
     first = Run.new()
     expect ["Level 2 of 12", "Turns 1,", "Stars 1 of 36"].all(text => first.shows(text))
     expect first.can_spell("POW") and not first.shows("damaged")
 
     // A game saves as it opens, so this shows that every level is as it was.
-    expect read_file_bytes("{save_folder}/built-in.save") == file
+    expect read_file_bytes(built_in_save) == file
     screen = first.press(right)
     first.quit()
 
@@ -204,9 +207,9 @@ test "a damaged save is set aside, and play starts afresh" with scenarios {
     first = Run.new()
     expect first.press("h".repeat(8) + "\r").contains("Stars 1 of 36")
     first.quit()
-    whole = read_file_bytes("{save_folder}/built-in.save") else panic("nothing was saved")
+    whole = read_file_bytes(built_in_save) else panic("nothing was saved")
     half = whole[..whole.size / 2]
-    write_file("{save_folder}/built-in.save", half)
+    write_file(built_in_save, half)
 
     second = Run.new()
     expect second.shows("was damaged") and second.shows("Level 1 of") and second.shows("Stars 0 of")
@@ -326,6 +329,32 @@ test "a save that fails during play is said once, and is tried again" with scena
     set_disk_fault(:ok)
     first.quit()
     expect Run.new("frog").shows("Hints 1")
+  })
+}
+
+fn put_folder_in_place_of_save() {
+  main_host().edit_disk(disk => {
+    disk.files["moved"] = disk.files.swap_remove(built_in_save) else panic("nothing was saved")
+    disk.folders[built_in_save] = true
+  })
+}
+
+fn put_save_back() {
+  main_host().edit_disk(disk => {
+    _ = disk.folders.swap_remove(built_in_save)
+    disk.files[built_in_save] = disk.files.swap_remove("moved") else panic("it wasn't moved")
+  })
+}
+
+test "a save that fails after one that worked is said again" with scenarios {
+  on_a_machine(() => {
+    run = Run.new()
+    put_folder_in_place_of_save()
+    expect run.press(up).contains(cant_save)
+    put_save_back()
+    expect not run.press(down).contains(cant_save)
+    put_folder_in_place_of_save()
+    expect run.press(up).contains(cant_save)
   })
 }
 
