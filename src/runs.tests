@@ -358,6 +358,22 @@ test "a save that fails after one that worked is said again" with scenarios {
   })
 }
 
+test "the player is told whenever saving stops, however the disk comes and goes" with scenarios {
+  set_time_limit(120s)
+  on_a_machine(() => {
+    run = Run.new()
+    var was_failing = false
+    for at in 0..4 {
+      is_failing = each(false, true)
+      if is_failing and not was_failing { put_folder_in_place_of_save() }
+      if was_failing and not is_failing { put_save_back() }
+      screen = run.press(if at % 2 == 0 { up } else { down })
+      expect screen.contains(cant_save) == (is_failing and not was_failing)
+      was_failing = is_failing
+    }
+  })
+}
+
 test "a slow disk isn't taken for a failing one" with scenarios {
   on_a_machine(() => {
     first = Run.new("frog")
