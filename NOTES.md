@@ -94,8 +94,8 @@
 - Each damaged save gets a name of its own. One that can't be set aside, or that can't be read, is
   never written over. Only the game that may save sets one aside.
 - A message about saving has its own line above the usual one, until any key at all.
-- A save that fails during play is said once, and is tried again at each change and at the end. If
-  the last save is the first to fail, that's said on standard error, and the exit code is as usual.
+- A save that fails is tried again at each change and at the end. It's said whenever it follows one
+  that worked, and on standard error if it's the last, even after Ctrl-C or a signal.
 - A game finds that another has saved when it next tries to, at a change or at its end. It goes by
   what the save holds, so a different save that's copied in counts too. A save that's removed or
   damaged during play doesn't, and is written again.

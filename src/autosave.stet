@@ -12,6 +12,7 @@ pub shared port Outbox = Mail { post, collect, note_trouble, last_trouble }
 pub type Mail {
   latest: Progress,
   is_due: Bool = false,
+  // Why the last save failed, if it did.
   trouble: Trouble? = none,
   posted: tasks.Notify,
   // This wakes the view when the trouble changes.
@@ -46,6 +47,7 @@ pub fn save(edit slot: Slot, progress: Progress) -> ignorable Bool {
     return false
   }
 
+  Outbox.note_trouble(none)
   true
 }
 
