@@ -18,6 +18,7 @@ const right = "\x1b[C"
 const left = "\x1b[D"
 
 const cant_save = "This game can't save your progress."
+const unsaved_line = "rings: can't save your progress.\n"
 const built_in_save = "{save_folder}/built-in.save"
 
 fn on_a_machine(story: fn()) {
@@ -28,6 +29,7 @@ fn on_a_machine(story: fn()) {
     files: [
       ("/home/ann/.profile", ""),
       ("frog", "frog bird"),
+      ("ox", "frog bird ox"),
       ("cat", "cat dog"),
       ("same", "DOG, cat, cat, ox"),
       ("hen", "cat dog hen"),
@@ -65,9 +67,11 @@ fn Run.press(self, keys: Str) -> ignorable Text {
   @screen()
 }
 
-fn Run.quit(self) {
+// Returns what it printed on standard error.
+fn Run.quit(self) -> ignorable Text {
   @process.type_text("q")
   expect @process.wait_for_exit(5s) == 0
+  @process.stderr()
 }
 
 // Wins in the fewest turns with the arrows, where there are only these words.
@@ -247,6 +251,22 @@ test "a second game with the same words starts from the progress, and saves noth
     third.win("CAT DOG")
     third.quit()
     expect Run.new("cat").shows("Stars 3 of 3")
+  })
+}
+
+test "a second game shows that it isn't saving after every key, and says so after q"
+    with scenarios {
+  on_a_machine(() => {
+    left_out = "rings: line 1: left out ox (too short)\n"
+    first = Run.new("ox")
+    second = Run.new("ox")
+    expect first.quit() == left_out and second.shows("Not saving")
+    for key in [up, "x", right, "u"] { expect second.press(key).contains("Not saving") }
+    expect second.win("FROG BIRD").contains("Stars 3 of 3") and second.shows("Not saving")
+    expect not second.shows("won't save") and second.quit() == unsaved_line + left_out
+
+    third = Run.new("ox")
+    expect third.shows("Stars 0 of 3") and not third.shows("Not saving")
   })
 }
 
