@@ -10,7 +10,8 @@ import ./dictionary { Dictionary, spell }
 import ./helpers { save_folder }
 import ./main
 import ./model { Model }
-import ./screen { read_list }
+import ./progress { Progress }
+import ./screen { read_list, read_wheel }
 
 const up = "\x1b[A"
 const down = "\x1b[B"
@@ -286,10 +287,10 @@ test "a forgotten game leaves alone the stars that were won after its lock was d
     match each(0..4) {
       0 => forgotten.process.signal(:hup)
       1 => forgotten.process.close_input()
-      2 => forgotten.quit()
+      2 => expect forgotten.quit() == unsaved_line
       else => {
         expect forgotten.press(up).contains("Another game has saved")
-        forgotten.quit()
+        expect forgotten.shows("Not saving") and forgotten.quit() == unsaved_line
       }
     }
 
@@ -375,6 +376,9 @@ test "a save that fails after one that worked is said again" with scenarios {
     expect not run.press(down).contains(cant_save)
     put_folder_in_place_of_save()
     expect run.press(up).contains(cant_save)
+
+    put_save_back()
+    expect run.quit() == "" and read_list(Run.new().frame())[0].marked == [1]
   })
 }
 
@@ -389,8 +393,80 @@ test "the player is told whenever saving stops, however the disk comes and goes"
       if was_failing and not is_failing { put_save_back() }
       screen = run.press(if at % 2 == 0 { up } else { down })
       expect screen.contains(cant_save) == (is_failing and not was_failing)
+      expect screen.contains("Not saving") == is_failing
       was_failing = is_failing
     }
+
+    expect run.quit() == if was_failing { unsaved_line } else { "" }
+  })
+}
+
+fn saved_progress() -> Progress? { Progress.from_file(try read_file_bytes(built_in_save)) }
+
+type Mishap = nothing | damaged_save | unreadable_save | full_disk | other_game | deleted_lock
+
+fn cause(mishap: Mishap) {
+  match mishap {
+    :nothing => {}
+    :damaged_save => write_file(built_in_save, "torn")
+    :unreadable_save => main_host().edit_disk(disk => disk.denied.push(built_in_save))
+    :full_disk => set_disk_fault(:full, optional: true)
+    :other_game => _ = Run.new().press(up)
+    :deleted_lock => {
+      remove_file("{save_folder}/built-in.lock")
+      Run.new().press(up)
+    }
+  }
+}
+
+test "whatever goes wrong before or during play, the player is told exactly if a turn is unsaved"
+    with scenarios {
+  set_time_limit(120s)
+  on_a_machine(() => {
+    cause(each(Mishap.all))
+    run = Run.new()
+    cause(each(Mishap.all))
+    run.press(right)
+    is_told = run.press("x").contains("Not saving")
+    printed = run.quit()
+
+    is_saved = saved_progress() is some(saved) and saved.levels[0].turns.size == 1
+    expect is_told != is_saved and printed == if is_saved { "" } else { unsaved_line }
+  })
+}
+
+test "of two games that save at the same time, one does, and the other says that it doesn't"
+    with scenarios {
+  on_a_machine(() => {
+    first = Run.new()
+    remove_file("{save_folder}/built-in.lock")
+    second = Run.new()
+    set_disk_fault(:slow(50ms))
+    first.process.type_text(right)
+    wait(each(0ms, 25ms, 75ms))
+    second.press(up)
+    wait(1s)
+
+    saved = saved_progress() else panic("nothing was saved")
+    expect first.shows("Not saving") == saved.levels[0].turns.is_empty()
+    expect second.shows("Not saving") == (saved.levels[0].selected == 0)
+    expect first.shows("Not saving") != second.shows("Not saving")
+  })
+}
+
+test "with no folder to save in, every level shows that beside its wheel and its list"
+    with scenarios {
+  on_a_machine(() => {
+    write_file(save_folder, "mine")
+    run = Run.new()
+    for level, spokes in [4, 6, 8, 4, 6, 4, 8, 4, 6, 8, 6, 8] {
+      expect run.shows("Level {level + 1} of 12") and run.shows("Not saving")
+      list = read_list(run.frame())
+      expect list.size == spokes and read_wheel(run.frame(), list.size) == list
+      run.press("+")
+    }
+
+    expect run.quit() == unsaved_line
   })
 }
 

@@ -541,6 +541,24 @@ test "warnings hide neither the message nor the largest wheel, and go at any key
   expect player.press("x") == usual
 }
 
+test "Not saving gives way to nothing but the list" {
+  set_time_limit(120s)
+  var usual = Player.new(), player = Player.new()
+  player.app.note_trouble(:cant_save)
+  keys = each_shape() + "x"
+  usual.press(keys)
+  player.press(keys)
+  for columns in [22, 40, 80] {
+    for rows in 4..=24 {
+      usual.session.resize((columns, rows))
+      player.session.resize((columns, rows))
+      has_spare_row = ["Turns 0", "q quit"].any(text => unwrapped(usual.frame()).contains(text))
+      expect player.press("").contains("Not saving") == has_spare_row
+      expect read_list(player.frame()) == read_list(usual.frame())
+    }
+  }
+}
+
 test "there's a gap between the list and whatever is beside it" {
   set_time_limit(120s)
   var player = Player.new()
