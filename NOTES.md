@@ -26,6 +26,7 @@
     for a puzzle that had a hint. That holds within each game, and across the runs that save.
 12. Whatever a save holds, the puzzle that I get from it keeps every rule of a dealt one, and its par
     and hints are true. The one exception is that it may spell a rude word backward.
+13. If my progress isn't being saved, I'm told while I play, and after q.
 
 ## Other rules
 - The rings lock at a win, so that a held key can't run past it.
@@ -94,6 +95,8 @@
 - Each damaged save gets a name of its own. One that can't be set aside, or that can't be read, is
   never written over. Only the game that may save sets one aside.
 - A message about saving has its own line above the usual one, until any key at all.
+- "Not saving" is the last line beside the wheel. In a small window, all else that gives way to the
+  list gives way to it first.
 - A save that fails is tried again at each change and at the end. It's said whenever it follows one
   that worked, and on standard error if it's the last, even after Ctrl-C or a signal.
 - A game finds that another has saved when it next tries to, at a change or at its end. It goes by

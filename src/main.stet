@@ -30,13 +30,18 @@ const time_to_stop = 5s
 fn resume_and_play(fresh: Game, opening_message: Text?) -> ui.Ending {
   Opened { game: saved, slot, troubles } = saves.open(fresh.dictionary)
   var app = view.App.new(saved else fresh, opening_message)
-  for trouble in troubles { app.warn(trouble.message) }
+  for trouble in troubles {
+    if trouble is :damaged { app.warn(trouble.message) } else { app.note_trouble(trouble) }
+  }
 
   look: wheel.Look = if ScreenIo.palette() is :ansi256 | :true_color { :bands } else { :dots }
   if take slot is some(held) { return play_and_save(edit app, held, look) }
-  ui.run(edit app, (edit draft, edit provider) => with ui.View = edit provider {
+  ending = ui.run(edit app, (edit draft, edit provider) => with ui.View = edit provider {
     view.show(edit draft, look)
   })
+
+  if ending is :quit { report_unsaved() }
+  ending
 }
 
 fn play_and_save(edit app: view.App, take slot: Slot, look: wheel.Look) -> ui.Ending {
@@ -60,10 +65,12 @@ fn play_and_save(edit app: view.App, take slot: Slot, look: wheel.Look) -> ui.En
     )
 
     is_saved = autosave.save(edit slot, Progress.of(app.current))
-    if not is_saved and app.trouble is none { Log.line("rings: can't save your progress.") }
+    if not is_saved and (ending is :quit or app.trouble is none) { report_unsaved() }
     ending
   }
 }
+
+fn report_unsaved() { Log.line("rings: can't save your progress.") }
 
 // Takes over the terminal, plays until the view ends, and then puts the terminal back. The saves
 // aren't touched until there's a screen, so a run that's refused leaves them alone.

@@ -459,6 +459,8 @@ test "with no folder to save in, every level shows that beside its wheel and its
   on_a_machine(() => {
     write_file(save_folder, "mine")
     run = Run.new()
+    expect run.shows("Not saving") and run.shows(cant_save)
+    run.press("x")  // read_wheel would take that message's capital for a ring's letter.
     for level, spokes in [4, 6, 8, 4, 6, 4, 8, 4, 6, 8, 6, 8] {
       expect run.shows("Level {level + 1} of 12") and run.shows("Not saving")
       list = read_list(run.frame())

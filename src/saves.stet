@@ -7,7 +7,7 @@ import ./dictionary { Dictionary, spell }
 import ./game { Game }
 import ./progress { Progress }
 
-// None of these stops play.
+// None of these stops play. All but the first mean that it isn't being saved.
 pub table Trouble | message: Str {
   damaged         | "Your save was damaged, so you're starting afresh."
   cant_read       | "This game can't read your progress, so it can't save either."

@@ -77,7 +77,7 @@ fn App.message(self) -> Text {
 // This runs again after every key or timer, so change the state only inside a handler, such as
 // `if ui.is_pressed(…)` or `if ui.every(…)`.
 pub fn show(edit app: App, look: Look) {
-  draw(app.current, app.warnings, app.message(), look, app.spin)
+  draw(app.current, app.trouble is none, app.warnings, app.message(), look, app.spin)
   handle_keys(edit app)
   if app.spin is some(spin) and ui.every("spin", frame_time) {
     app.spin = if spin.frames_left > 1 {
@@ -89,7 +89,7 @@ pub fn show(edit app: App, look: Look) {
 }
 
 // A small window gives its room to the list of spokes and the message before anything else.
-fn draw(current: Game, warnings: [Text], message: Str, look: Look, spin: Spin?) {
+fn draw(current: Game, is_saving: Bool, warnings: [Text], message: Str, look: Look, spin: Spin?) {
   round = current.round()
   ui.with_size((columns, rows) => {
     // The goal is the longest message. Keeping room for it stops the wheel from jumping.
@@ -114,7 +114,7 @@ fn draw(current: Game, warnings: [Text], message: Str, look: Look, spin: Spin?) 
         ui.canvas((edit frame) => wheel.draw(edit frame, round.puzzle, round.selected, look, spin))
       }
 
-      sidebar(current)
+      sidebar(current, is_saving)
     })
 
     for warning in warnings { ui.text(warning, style: alert, align: :center) }
@@ -123,7 +123,7 @@ fn draw(current: Game, warnings: [Text], message: Str, look: Look, spin: Spin?) 
       ui.text(message, style: style, align: :center)
     })
 
-    if spare_rows >= wrapped_rows(key_help, columns) {
+    if spare_rows - status_rows(is_saving) >= wrapped_rows(key_help, columns) {
       ui.text(key_help, style: faint, align: :center)
     }
   })
@@ -170,12 +170,17 @@ fn App.is_typed(edit self, keys: Str) -> Bool {
   keys.char_list().any(key => @is_pressed(:char(key)))
 }
 
-fn sidebar(current: Game) {
+// "Not saving" gets the first row that the list leaves.
+fn status_rows(is_saving: Bool) -> Size {
+  if is_saving { 0 } else { 1 }
+}
+
+fn sidebar(current: Game, is_saving: Bool) {
   round = current.round()
   spokes = round.puzzle.spoke_count()
   ui.with_size(width: :fixed(sidebar_columns - 1), (_, rows) => {
     // The less that a line matters, the more spare rows it needs before it's shown.
-    spare_rows = rows - spokes
+    spare_rows = rows - spokes - status_rows(is_saving)
     ui.spacer()
     if spare_rows >= 5 {
       ui.label("Spinning Letter Rings", style: Style { bold: true })
@@ -197,6 +202,7 @@ fn sidebar(current: Game) {
       ui.label("Stars {current.total_stars()} of {current.possible_stars()}")
     }
 
+    if spare_rows >= 0 and not is_saving { ui.label("Not saving", style: alert) }
     ui.spacer()
   })
 }
