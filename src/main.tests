@@ -235,6 +235,21 @@ test "a rude word in the file plays like any other, and nothing is said if nothi
   expect not last_screen().contains("Left out") and Log.lines.is_empty()
 }
 
+test "Chinese, Japanese and Arabic commas separate words" {
+  file =
+    each("苹果树，香蕉皮，西瓜汁，葡萄干", "りんご、みかん、ぶどう、いちご", "قمر، شمس، بحر، جبل")
+  expect play(file, "") == 0 and Log.lines.is_empty()
+  expect last_screen().contains("Level 1 of 1") and last_screen().contains("Words 0 of 4")
+  expect WordFile.from_bytes(file).dictionary.of_length(3).size == 4
+}
+
+test "a list has the same progress, whichever commas it has" {
+  expect play("frog bird", "hh") == 0
+  Stdout.out.clear()
+  expect play("frog，bird､ox", "") == 0 and last_screen().contains("Stars 1 of 3")
+  expect last_screen().contains("Left out 1 of 3 entries.")
+}
+
 // An entry, and how it's listed if it's left out.
 table Sample     | bytes: List<u8>                          | listed: Str {
   shortest       | concat(["cat"])                          | ""
