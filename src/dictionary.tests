@@ -8,6 +8,15 @@ test "words are separated by lines, spaces or commas" {
   expect parsed("") == ""
 }
 
+test "spaces, the five commas and a byte-order mark separate entries, and nothing else does" {
+  others = ",\u{ff0c}\u{3001}\u{ff64}\u{60c}\u{feff}".char_list()
+  for code in 0..0x20000 {
+    char = Char.of(u32(code)) else continue
+    expect entries.split("cat{char}dog").size
+      == if char.is_space() or others.has(char) { 2 } else { 1 }
+  }
+}
+
 test "case doesn't matter, and a repeated word counts once" {
   expect parsed("Cat CAT cat") == "CAT"
 }

@@ -271,6 +271,10 @@ table Sample     | bytes: List<u8>                          | listed: Str {
 table Gap    | text: Str  | lines: Int {
   space      | " "        | 0
   comma      | ",\t"      | 0
+  wide_comma | "\u{ff0c}" | 0
+  list_comma | "\u{3001}" | 0
+  half_comma | "\u{ff64}" | 0
+  arabic     | "\u{60c}"  | 0
   wide_space | "\u{3000}" | 0
   mark       | "\u{feff}" | 0
   line       | "\n"       | 1
