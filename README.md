@@ -60,6 +60,8 @@ first 20 are listed on standard error, each with its line and the reason. A file
 puzzle gets the same list. A UTF-16 file is refused, and words can't be piped in, since the keys
 come from standard input.
 
+The commas `，`, `、`, `､` and `،` separate words as a plain one does.
+
 With a word file, only a puzzle's start is kept free of rude words, so a turn may still spell one.
 Even the start can be rude, if the dealer finds no other that's unsolved, as with just "sit tot".
 A word that your file lists is never rude, and nor is a lit spoke.

@@ -31,7 +31,12 @@ pub fn split(file: [u8]) -> List<Entry> {
 // A byte-order mark begins a file, so where files were joined it comes between two words.
 fn is_separator(char: Char) -> Bool {
   byte_order_mark = '\u{feff}'
-  char.is_space() or char == ',' or char == byte_order_mark
+  char.is_space() or is_comma(char) or char == byte_order_mark
+}
+
+// Plain, full-width, ideographic, half-width ideographic and Arabic.
+fn is_comma(char: Char) -> Bool {
+  char is ',' | '\u{ff0c}' | '\u{3001}' | '\u{ff64}' | '\u{60c}'
 }
 
 // The entry in a form that's short and safe to print. What wouldn't show is given by its code.
