@@ -1,10 +1,7 @@
 # Notes
 
 ## Open questions
-- What should h do when neither turn of the selected ring brings a win nearer, as when that ring is
-  already in place? The ticket has h always turn the selected ring, but SPEC.md and rule 4 say that a
-  hint always gains a turn. The rule wins: just there, h turns another ring and selects it, as it
-  used to. It could instead leave the selection, or say that the ring is right and turn nothing.
+None.
 
 ## Rules that must always hold
 1. Every puzzle I'm dealt can be solved, however I've turned the rings since.
@@ -58,8 +55,7 @@
   They're ordered by the number of ways to set the rings.
 - A level may be left out when nearly all its scrambles are solved: it is if 500 in a row were. If
   that happens at a later deal, the level's last puzzle is dealt again.
-- A puzzle that's dealt again for either of those reasons keeps its Hints, as it does after r. Any
-  other deal has Hints 0, even if a short list happens to give the same rings again.
+- A puzzle that's dealt again for either of those reasons keeps its Hints, as it does after r.
 - A word file that can't be read, or that leaves no level and has no save, is refused with exit code
   1. So is one that begins with a UTF-16 byte-order mark, by saying that it must be saved as
   UTF-8.
@@ -97,8 +93,8 @@
 - A message about saving has its own line above the usual one, until any key at all.
 - "Not saving" is the last line beside the wheel. In a small window, all else that gives way to the
   list gives way to it first.
-- A save that fails is tried again at each change and at the end. It's said whenever it follows one
-  that worked, and on standard error if it's the last, even after Ctrl-C or a signal.
+- A save that fails is tried again at each change and at the end. After Ctrl-C or a signal, a last
+  save that fails is only said on standard error if the screen wasn't showing "Not saving".
 - A game finds that another has saved when it next tries to, at a change or at its end. It goes by
   what the save holds, so a different save that's copied in counts too. A save that's removed or
   damaged during play doesn't, and is written again.

@@ -28,6 +28,7 @@ for the ring that you picked, it goes clockwise.
 
 A win earns three stars in par with no hints, two in more turns with no hints, and one with any hint.
 Each level keeps its best. u and r lower the count of turns, but a hint stays with its puzzle.
+A new deal has Hints 0, even if a short word list gives you the same rings again.
 
 With the built-in words, no turning of a new puzzle spells an obscenity or a slur from the list in
 src/rude.txt, forward or backward. Only a whole spoke counts. A puzzle that an earlier version saved
@@ -37,6 +38,8 @@ comes back as you left it, even if it can spell one backward.
 Progress saves itself as you play, in the folder `.spinning-letter-rings` in your home directory, and
 the next run opens where you left off. The built-in words have theirs in `built-in.save`. Each word
 list has a `words-….save`, and is known by its playable words, whatever the file's name or order.
+If those words change, the list has new progress, and the old words keep theirs. A kill may lose the
+last second of play.
 
 To start afresh, quit, and remove one of those files, or the whole folder:
 
@@ -45,8 +48,13 @@ To start afresh, quit, and remove one of those files, or the whole folder:
 
 A damaged save is renamed to end in `.damaged-1`, or the next free number, and you start afresh. If
 progress can't be read or saved, or another game is running with the same words, you play without
-saving. The screen says so in each case. Such a game still gives hints, and no other game or later
-run knows of them.
+saving. Such a game still gives hints, and no other game or later run knows of them. A second game
+never starts to save, even once the first has ended. If you delete a running game's `.lock` file and
+play in a new one, the old game leaves the newer progress alone, and saves no more.
+
+Whenever saving stops, a message says so until the next key, and "Not saving" shows until a save
+works. A small window may drop that to fit the list of spokes. After q, a game that ends without
+saving prints "rings: can't save your progress." on standard error, and exits with 0.
 
 ## Your own words
 
@@ -60,7 +68,8 @@ first 20 are listed on standard error, each with its line and the reason. A file
 puzzle gets the same list. A UTF-16 file is refused, and words can't be piped in, since the keys
 come from standard input.
 
-The commas `，`, `、`, `､` and `،` separate words as a plain one does.
+The commas `，`, `、`, `､` and `،` separate words as a plain one does. The file has no comments,
+headings or phrases, so each word of one is taken as an entry.
 
 With a word file, only a puzzle's start is kept free of rude words, so a turn may still spell one.
 Even the start can be rude, if the dealer finds no other that's unsolved, as with just "sit tot".
@@ -118,7 +127,8 @@ dictionary or a key reaches the game, or how the game reaches the screen or the 
   room.
 - That progress reaches the disk and comes back, after q, Ctrl-C, a closed terminal or a kill, and
   that no kill, power cut or failing disk spoils a save. Also which list a save belongs to, damaged
-  saves, saves from before hints went to the selected ring, and two games at once.
+  saves, saves from earlier versions, and two games at once, even if the lock was deleted.
+- That you're told whenever progress isn't being saved, while you play and after q.
 - That the dealer finds a puzzle of the level's size, and that every spoke starts as nonsense, with
   the built-in words and with lists of rhymes.
 - That a word file's puzzles avoid rude starts, and that the rude list is read from its file.
