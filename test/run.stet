@@ -90,6 +90,20 @@ fn main() {
   :started(last) = exec.start(program, options) else panic("it didn't start")
   play(last, [("", "Level 4 of 12")])
 
+  :started(forgotten) = exec.start(program, options) else panic("it didn't start")
+  old_window = Exec.stream(forgotten, :input) else panic("it has no terminal")
+  type_steps(old_window, [])
+  io.remove(".spinning-letter-rings/built-in.lock")
+  :started(newer) = exec.start(program, options) else panic("it didn't start")
+  play(newer, [("h".repeat(8), "Stars 2 of 36")])
+  _ = Net.close(old_window)
+  if tasks.limit_waits(10s, () => exec.wait_for_end(forgotten)) is not :killed(1) {
+    panic("the forgotten game didn't end by SIGHUP")
+  }
+
+  :started(next) = exec.start(program, options) else panic("it didn't start")
+  play(next, [("", "Stars 2 of 36")])
+
   piped = exec.run(
     "{program} /dev/stdin",
     exec.Start { input_permit: exec.any_input() },
