@@ -24,8 +24,8 @@ const max_wait = 1s
 pub type Slot {
   name: Text,
   _lock: io.File,
-  // What this game last read from the save, and then tried to write. A failure may leave either.
-  last_read: Progress?,
+  // What the save last held, and what this game last tried to write. A failure may leave either.
+  last_known: Progress?,
   last_tried: Progress? = none,
   is_overtaken: Bool = false,
 }
@@ -58,7 +58,7 @@ pub fn open(words: Frozen<Dictionary>) -> Opened {
   }
 
   some(held) = take lock else return Opened { game, troubles }
-  slot = Slot { name, _lock: held, last_read: game.map(saved => Progress.of(saved)) }
+  slot = Slot { name, _lock: held, last_known: game.map(saved => Progress.of(saved)) }
   Opened { game, slot, troubles }
 }
 
@@ -83,13 +83,14 @@ fn Slot.save_unless_overtaken(edit self, progress: Progress) {
   _turn = folder.lock(wait: max_wait)
 
   found = read_progress(folder, @name) catch Damaged(_) { none }
-  if found is not none and found != @last_read and found != @last_tried {
+  if found is not none and found != @last_known and found != @last_tried {
     @is_overtaken = true
     return
   }
 
-  (@last_read, @last_tried) = (found, progress)
+  (@last_known, @last_tried) = (found, progress)
   folder.save("{@name}.save", progress.to_file())
+  @last_known = progress
 }
 
 // A sum doesn't depend on the order of the words, and is much quicker than sorting a million.

@@ -175,6 +175,15 @@ test "a game saves until it finds that another has, and never after that" (steps
   }
 }
 
+test "another game's save is left alone, even if it only takes back this one's last change" {
+  run_as_written()
+  var slot = open_slot()
+  expect slot.saves(hints: 1) and slot.saves(hints: 2)
+  var other = slot_by_force()
+  expect other.saves(hints: 1)
+  expect slot.save(progress_with(hints: 2)) fails :overtaken
+}
+
 test "a save that failed at any step isn't taken for another game's" {
   run_as_written()
   var slot = open_slot()
