@@ -20,7 +20,11 @@ const left = "\x1b[D"
 
 const cant_save = "This game can't save your progress."
 const unsaved_line = "rings: can't save your progress.\n"
+const left_out_line = "rings: line 1: left out ox (too short)\n"
 const built_in_save = "{save_folder}/built-in.save"
+
+// The files frog and ox share this, since they have the same playable words.
+const frog_save = "{save_folder}/words-4c9c341e8b8b3c3a.save"
 
 fn on_a_machine(story: fn()) {
   scenarios.run(
@@ -72,6 +76,13 @@ fn Run.press(self, keys: Str) -> ignorable Text {
 fn Run.quit(self) -> ignorable Text {
   @process.type_text("q")
   expect @process.wait_for_exit(5s) == 0
+  @process.stderr()
+}
+
+// The same, by Ctrl-C.
+fn Run.interrupt(self) -> Text {
+  @process.type_text("\x03")
+  expect @process.wait_for_exit(5s) == 130
   @process.stderr()
 }
 
@@ -258,13 +269,12 @@ test "a second game with the same words starts from the progress, and saves noth
 test "a second game shows that it isn't saving after every key, and says so after q"
     with scenarios {
   on_a_machine(() => {
-    left_out = "rings: line 1: left out ox (too short)\n"
     first = Run.new("ox")
     second = Run.new("ox")
-    expect first.quit() == left_out and second.shows("Not saving")
+    expect first.quit() == left_out_line and second.shows("Not saving")
     for key in [up, "x", right, "u"] { expect second.press(key).contains("Not saving") }
     expect second.win("FROG BIRD").contains("Stars 3 of 3") and second.shows("Not saving")
-    expect not second.shows("won't save") and second.quit() == unsaved_line + left_out
+    expect not second.shows("won't save") and second.quit() == unsaved_line + left_out_line
 
     third = Run.new("ox")
     expect third.shows("Stars 0 of 3") and not third.shows("Not saving")
@@ -353,10 +363,10 @@ test "a save that fails during play is said once, and is tried again" with scena
   })
 }
 
-fn put_folder_in_place_of_save() {
+fn put_folder_in_place_of_save(save: Str = built_in_save) {
   main_host().edit_disk(disk => {
-    disk.files["moved"] = disk.files.swap_remove(built_in_save) else panic("nothing was saved")
-    disk.folders[built_in_save] = true
+    disk.files["moved"] = disk.files.swap_remove(save) else panic("nothing was saved")
+    disk.folders[save] = true
   })
 }
 
@@ -515,5 +525,89 @@ test "no kill, power cut or failing disk spoils a save, or takes stars away" wit
 
     last = Run.new("cat")
     expect last.shows("Stars 3 of 3") and not last.shows("save")
+  })
+}
+
+test "Ctrl-C prints nothing in a second game, which has shown that it isn't saving" with scenarios {
+  on_a_machine(() => {
+    _ = Run.new("ox")
+    second = Run.new("ox")
+    expect second.shows("Not saving") and second.interrupt() == ""
+  })
+}
+
+test "Ctrl-C says that the last save failed, unless the screen was showing that" with scenarios {
+  on_a_machine(() => {
+    run = Run.new("ox")
+    put_folder_in_place_of_save(frog_save)
+    is_shown = each(false, true)
+    if is_shown { expect run.press(up).contains("Not saving") }
+    expect run.interrupt() == if is_shown { "" } else { unsaved_line }
+  })
+}
+
+test "a second game says that the save is damaged, and leaves it for the first to write again"
+    with scenarios {
+  on_a_machine(() => {
+    first = Run.new("ox")
+    write_file(frog_save, "torn")
+    second = Run.new("ox")
+    left_out = "Left out 1 of 3 entries. They're listed when you quit."
+    expect second.screen().lines()[20..23].map(line => line.trim()) == [
+      "Your save was damaged, so you're starting afresh.",
+      "Another game is running with these words, so this one won't save.",
+      left_out,
+    ]
+
+    second.press("x")
+    expect not second.shows("was damaged") and not second.shows("won't save")
+    expect second.shows(left_out) and second.shows("Not saving")
+    second.quit()
+    expect read_file_bytes(frog_save) == "torn".bytes
+
+    expect not first.press(up).contains("Not saving")
+    first.quit()
+    expect read_list(Run.new("ox").frame())[0].marked == [1]
+    expect read_file_bytes(frog_save.replace(".save", ".damaged-1")) is none
+  })
+}
+
+test "a damaged save is no reason to stop saving" with scenarios {
+  on_a_machine(() => {
+    Run.new("ox").quit()
+    write_file(frog_save, "torn")
+    run = Run.new("ox")
+    expect run.shows("Your save was damaged") and not run.shows("Not saving")
+    expect run.quit() == left_out_line
+  })
+}
+
+test "a save that's copied in stops a game saving for good, even once it's removed" with scenarios {
+  on_a_machine(() => {
+    run = Run.new("frog")
+    copied = read_file_bytes(frog_save) else panic("nothing was saved")
+    expect run.press("hh").contains("Solved in")
+    wait(1s)
+    write_file(frog_save, copied)
+    overtaken = "Another game has saved newer progress, so this one won't save."
+    expect run.press("r").contains(overtaken) and run.shows("Not saving")
+
+    remove_file(frog_save)
+    expect not run.press(up).contains("save") and run.shows("Not saving")
+    expect run.quit() == unsaved_line and read_file_bytes(frog_save) is none
+  })
+}
+
+test "the question about n doesn't come back in a new run" with scenarios {
+  on_a_machine(() => {
+    question = "Press n again to give up this puzzle."
+    first = Run.new("frog")
+    asking = first.press(right + "n")
+    expect asking.contains(question) and asking.contains("Turns 1,")
+    first.quit()
+
+    second = Run.new("frog")
+    expect not second.shows(question) and second.press("n") == asking
+    expect second.press("n").contains("Turns 0,")
   })
 }

@@ -639,3 +639,15 @@ test "if the selected ring is in place, a hint turns one that isn't, and selects
   expect player.ask_about(each(2, 3)) == "Hint: turned ring 1 clockwise. A win is 1 turn away."
   expect player.ring() == 1
 }
+
+test "after a win at the last level, + changes nothing, and Enter deals and keeps the best" {
+  var player = Player.new()
+  player.press(to_last_level + "h".repeat(24))
+  won = player.wait()
+  expect won.contains("Solved in") and player.press("+") == won and player.press("=") == won
+
+  words = player.round().puzzle.words
+  screen = player.press("\r")
+  expect ["Level 12 of 12", "Turns 0,", "Hints 0", "Best ★☆☆"].all(text => screen.contains(text))
+  expect player.round().puzzle.words != words
+}
