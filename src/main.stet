@@ -12,7 +12,7 @@ import ./dictionary { Dictionary, SavedAsUtf16, WordFile, max_letters, min_lette
 import ./game { Game }
 import ./left_out { LeftOut }
 import ./progress { Progress }
-import ./saves { Opened, Slot }
+import ./saves { Opened, Slot, Trouble }
 import ./view
 import ./wheel
 
@@ -28,14 +28,19 @@ const time_to_stop = 5s
 
 // Plays on from the saved progress, or else plays the `fresh` game.
 fn resume_and_play(fresh: Game, opening_message: Text?) -> ui.Ending {
-  Opened { game: saved, slot, troubles } = saves.open(fresh.dictionary)
+  Opened { access, game: saved, was_damaged } = saves.open(fresh.dictionary)
   var app = view.App.new(saved else fresh, opening_message)
-  for trouble in troubles {
-    if trouble is :damaged { app.warn(trouble.message) } else { app.note_trouble(trouble) }
-  }
+  if was_damaged { app.warn(saves.damage_warning) }
 
   look: wheel.Look = if ScreenIo.palette() is :ansi256 | :true_color { :bands } else { :dots }
-  if take slot is some(held) { return play_and_save(edit app, held, look) }
+  match take access {
+    :granted(slot) => play_and_save(edit app, slot, look)
+    :refused(trouble) => play_without_saving(edit app, trouble, look)
+  }
+}
+
+fn play_without_saving(edit app: view.App, trouble: Trouble, look: wheel.Look) -> ui.Ending {
+  app.note_trouble(trouble)
   ending = ui.run(edit app, (edit draft, edit provider) => with ui.View = edit provider {
     view.show(edit draft, look)
   })

@@ -7,14 +7,15 @@ import ./dictionary { Dictionary, spell }
 import ./game { Game }
 import ./progress { Progress }
 
-// None of these stops play. All but the first mean that it isn't being saved.
+// Why progress isn't being saved. None of these stops play.
 pub table Trouble | message: Str {
-  damaged         | "Your save was damaged, so you're starting afresh."
   cant_read       | "This game can't read your progress, so it can't save either."
   cant_save       | "This game can't save your progress."
   in_use          | "Another game is running with these words, so this one won't save."
   overtaken       | "Another game has saved newer progress, so this one won't save."
 }
+
+pub const damage_warning = "Your save was damaged, so you're starting afresh."
 
 // Another game may be suspended halfway through a save, and then it won't finish.
 const max_wait = 1s
@@ -25,41 +26,50 @@ pub type Slot {
   name: Text,
   _lock: io.File,
   // What the save last held, and what this game last tried to write. A failure may leave either.
-  last_known: Progress?,
+  last_known: Progress? = none,
   last_tried: Progress? = none,
   is_overtaken: Bool = false,
 }
 
-// There's no game if none was saved, and no slot if this run mustn't save.
-pub data Opened { game: Game? = none, slot: Slot? = none, troubles: List<Trouble> = [] }
+// Whether this run may save.
+pub type Access = granted(Slot) | refused(Trouble)
+
+// There's only a game if a sound one was saved.
+pub data Opened { access: Access, game: Game? = none, was_damaged: Bool = false }
 
 pub fn open(words: Frozen<Dictionary>) -> Opened {
   name = name_for(words.value)
-  folder = made_folder() catch _ { return Opened { troubles: [:cant_save] } }
+  folder = made_folder() catch _ { return Opened { access: :refused(:cant_save) } }
 
   // The lock comes first, or another game could save and quit between the two.
-  var troubles = List<Trouble>()
-  var lock: io.File? = locked(folder, name) catch e {
-    troubles.push(if e.reason is :busy { :in_use } else { :cant_save })
-    none
-  }
-
+  var access = take_lock(folder, name)
   game = load(folder, name, words) catch e {
-    if e is io.Error(_) { return Opened { troubles: [:cant_read] } }
-    troubles.insert(0, :damaged)
-    if lock is not none {
-      set_aside(folder, name) catch _ {
-        troubles.push(:cant_save)
-        lock = none
-      }
+    return match e {
+      io.Error(_) => Opened { access: :refused(:cant_read) }
+      Damaged(_) => Opened { access: clear_damage(folder, access), was_damaged: true }
     }
-
-    none
   }
 
-  some(held) = take lock else return Opened { game, troubles }
-  slot = Slot { name, _lock: held, last_known: game.map(saved => Progress.of(saved)) }
-  Opened { game, slot, troubles }
+  if edit access is :granted(slot) { slot.last_known = game.map(saved => Progress.of(saved)) }
+  Opened { access, game }
+}
+
+fn take_lock(folder: io.Folder, name: Str) -> Access {
+  file = locked(folder, name) catch e {
+    return :refused(if e.reason is :busy { :in_use } else { :cant_save })
+  }
+
+  :granted(Slot { name, _lock: file })
+}
+
+// Only a run that may save sets a damaged save aside. If it can't, it loses that right, so that the
+// file is never written over.
+fn clear_damage(folder: io.Folder, take access: Access) -> Access {
+  if access is :granted(slot) {
+    set_aside(folder, slot.name) catch _ { return :refused(:cant_save) }
+  }
+
+  access
 }
 
 // The saved game, if there's a sound one. This changes nothing, and takes no lock.

@@ -10,7 +10,7 @@ fn path_of(ending: Str) -> Text { "{save_folder}/{name_for(cat_dog)}.{ending}" }
 fn open_cat_dog() -> Opened { open(Frozen.of(cat_dog)) }
 
 fn open_slot() -> Slot {
-  Opened { slot: some(slot), .. } = open_cat_dog() else panic("it can't save")
+  Opened { access: :granted(slot), .. } = open_cat_dog() else panic("it can't save")
   slot
 }
 
@@ -23,13 +23,18 @@ fn save_a_win() -> ignorable Progress {
   Progress.of(game)
 }
 
+// This is none if it has a slot.
+fn Opened.trouble(self) -> Trouble? {
+  if @access is :refused(trouble) { trouble } else { none }
+}
+
 fn Opened.progress(self) -> Progress? { @game.map(game => Progress.of(game)) }
 
 test "there's no game at first, and then the one that was saved" {
-  expect open_cat_dog() is Opened { game: none, troubles: [], .. }
+  expect open_cat_dog() is Opened { access: :granted(_), game: none, was_damaged: false }
   saved = save_a_win()
   opened = open_cat_dog()
-  expect opened.progress() == saved and opened.slot is not none and opened.troubles.is_empty()
+  expect opened.progress() == saved and opened.trouble() is none and not opened.was_damaged
 }
 
 test "a list is known by its playable words alone" {
@@ -54,18 +59,18 @@ test "each damaged save is set aside under a name of its own" {
   for file in damaged {
     Fs.files[path_of("save")] = file
     opened = open_cat_dog()
-    expect opened.troubles == [:damaged] and opened.game is none and opened.slot is not none
+    expect opened.was_damaged and opened.game is none and opened.trouble() is none
   }
 
   for at, file in damaged { expect Fs.files[path_of("damaged-{at + 1}")] == file }
-  expect open_cat_dog().troubles.is_empty()
+  expect open_cat_dog() is Opened { access: :granted(_), was_damaged: false, .. }
 }
 
 test "a damaged save that can't be set aside is never written over" {
   Fs.files[path_of("save")] = [1]
   Fs.denied = [path_of("damaged-1")]
   opened = open_cat_dog()
-  expect opened.troubles == [:damaged, :cant_save] and opened.slot is none
+  expect opened.was_damaged and opened.trouble() == :cant_save
   expect Fs.files[path_of("save")] == [1]
 }
 
@@ -73,7 +78,7 @@ test "a save that can't be read is never written over" {
   saved = save_a_win()
   Fs.denied = [path_of("save")]
   opened = open_cat_dog()
-  expect opened.troubles == [:cant_read] and opened.slot is none
+  expect opened.trouble() == :cant_read and not opened.was_damaged
   Fs.denied = []
   expect open_cat_dog().progress() == saved
 }
@@ -82,7 +87,7 @@ test "a save that can only be read still opens" {
   saved = save_a_win()
   Fs.denied = [path_of("lock")]
   opened = open_cat_dog()
-  expect opened.troubles == [:cant_save] and opened.slot is none and opened.progress() == saved
+  expect opened.trouble() == :cant_save and not opened.was_damaged and opened.progress() == saved
 }
 
 test "with no home, or a file in place of the folder, nothing is saved and nothing is made" {
@@ -95,7 +100,7 @@ test "with no home, or a file in place of the folder, nothing is saved and nothi
 
   before = Fs.files
   opened = open_cat_dog()
-  expect opened.troubles == [:cant_save] and opened.slot is none
+  expect opened.trouble() == :cant_save and not opened.was_damaged
   expect Fs.files == before and not Fs.is_folder("/home/nobody")
 }
 
@@ -103,13 +108,14 @@ test "a second game with the same words gets the progress, but no slot" {
   saved = save_a_win()
   first = open_cat_dog()
   second = open_cat_dog()
-  expect second.troubles == [:in_use] and second.slot is none and second.progress() == saved
-  expect open(Frozen.of(Dictionary.parse("hen pig"))).slot is not none
+  expect second.trouble() == :in_use and not second.was_damaged and second.progress() == saved
+  expect open(Frozen.of(Dictionary.parse("hen pig"))).trouble() is none
 
   // It doesn't even set a damaged save aside.
   Fs.files[path_of("save")] = [1]
-  expect open_cat_dog().troubles == [:damaged, :in_use] and Fs.files[path_of("save")] == [1]
-  expect first.slot is not none
+  third = open_cat_dog()
+  expect third.was_damaged and third.trouble() == :in_use and Fs.files[path_of("save")] == [1]
+  expect first.trouble() is none
 }
 
 fn progress_with(hints: Int) -> Progress {
