@@ -19,8 +19,14 @@ pub type Mail {
   noted: tasks.Notify,
 }
 
-pub fn Mail.new(take latest: Progress, posted: tasks.Notify, noted: tasks.Notify) -> Mail {
-  Mail { latest, posted, noted }
+// This begins from a save that has been tried, and how it went.
+pub fn Mail.new(
+  take latest: Progress,
+  trouble: Trouble?,
+  posted: tasks.Notify,
+  noted: tasks.Notify,
+) -> Mail {
+  Mail { latest, trouble, posted, noted }
 }
 
 fn Mail.post(edit self, take progress: Progress) {
@@ -40,21 +46,17 @@ fn Mail.note_trouble(edit self, trouble: Trouble?) {
 
 fn Mail.last_trouble(self) -> Trouble? { @trouble }
 
-// Returns whether it worked. A save that a signal or q catches halfway is allowed to finish.
-pub fn save(edit slot: Slot, progress: Progress) -> ignorable Bool {
-  as_cleanup(() => slot.save(progress)) catch trouble {
-    Outbox.note_trouble(trouble)
-    return false
-  }
-
-  Outbox.note_trouble(none)
-  true
+// Returns why it failed, if it did. A save that a signal or q catches halfway is allowed to finish.
+pub fn save(edit slot: Slot, progress: Progress) -> Trouble? {
+  as_cleanup(() => slot.save(progress)) catch trouble { return trouble }
+  none
 }
 
 // Saves whatever is posted, until it's canceled.
 pub fn keep_saving(edit slot: Slot, posted: tasks.Notify) {
   while posted.wait_for_item(() => Outbox.collect()) is :ok(progress) {
-    save(edit slot, progress)
+    trouble = save(edit slot, progress)
+    Outbox.note_trouble(trouble)
     if tasks.sleep(pause) is not :woke { return }
   }
 }

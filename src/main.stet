@@ -33,29 +33,43 @@ fn resume_and_play(fresh: Game, opening_message: Text?) -> ui.Ending {
   if was_damaged { app.warn(saves.damage_warning) }
 
   look: wheel.Look = if ScreenIo.palette() is :ansi256 | :true_color { :bands } else { :dots }
-  match take access {
+  Outcome { ending, is_saved } = match take access {
     :granted(slot) => play_and_save(edit app, slot, look)
     :refused(trouble) => play_without_saving(edit app, trouble, look)
   }
+
+  if not is_saved and should_report_unsaved(ending, was_shown: not app.is_saving()) {
+    Log.line("rings: can't save your progress.")
+  }
+
+  ending
 }
 
-fn play_without_saving(edit app: view.App, trouble: Trouble, look: wheel.Look) -> ui.Ending {
+// q always says that progress wasn't saved. Ctrl-C and signals end the game quietly, unless it
+// would be news: the screen can't have shown "Not saving" if only the very last save failed.
+fn should_report_unsaved(ending: ui.Ending, was_shown: Bool) -> Bool {
+  ending is :quit or not was_shown
+}
+
+// How play ended, and whether the progress at that moment reached the disk.
+data Outcome { ending: ui.Ending, is_saved: Bool }
+
+fn play_without_saving(edit app: view.App, trouble: Trouble, look: wheel.Look) -> Outcome {
   app.note_trouble(trouble)
   ending = ui.run(edit app, (edit draft, edit provider) => with ui.View = edit provider {
     view.show(edit draft, look)
   })
 
-  if ending is :quit { report_unsaved() }
-  ending
+  Outcome { ending, is_saved: false }
 }
 
-fn play_and_save(edit app: view.App, take slot: Slot, look: wheel.Look) -> ui.Ending {
-  (posted, noted) = (tasks.Notify.new(), tasks.Notify.new())
-  with Outbox = Mail.new(Progress.of(app.current), posted, noted) {
-    // This keeps the first deals, and finds out before the first screen whether saving works.
-    autosave.save(edit slot, Progress.of(app.current))
-    app.note_trouble(Outbox.last_trouble())
+fn play_and_save(edit app: view.App, take slot: Slot, look: wheel.Look) -> Outcome {
+  // This keeps the first deals, and finds out before the first screen whether saving works.
+  opening = Progress.of(app.current)
+  app.note_trouble(autosave.save(edit slot, opening))
 
+  (posted, noted) = (tasks.Notify.new(), tasks.Notify.new())
+  with Outbox = Mail.new(opening, app.trouble, posted, noted) {
     options = ui.Options { redraw_on: noted }
     ending = tasks.cancel_when_with(
       edit slot,
@@ -69,13 +83,10 @@ fn play_and_save(edit app: view.App, take slot: Slot, look: wheel.Look) -> ui.En
       (edit lent) => autosave.keep_saving(edit lent, posted),
     )
 
-    is_saved = autosave.save(edit slot, Progress.of(app.current))
-    if not is_saved and (ending is :quit or app.trouble is none) { report_unsaved() }
-    ending
+    last_trouble = autosave.save(edit slot, Progress.of(app.current))
+    Outcome { ending, is_saved: last_trouble is none }
   }
 }
-
-fn report_unsaved() { Log.line("rings: can't save your progress.") }
 
 // Takes over the terminal, plays until the view ends, and then puts the terminal back. The saves
 // aren't touched until there's a screen, so a run that's refused leaves them alone.

@@ -79,24 +79,24 @@ pub fn peek(words: Frozen<Dictionary>) -> Game? {
 
 // Fails with a Trouble.
 pub fn Slot.save(edit self, progress: Progress) {
-  if not @is_overtaken {
-    @save_unless_overtaken(progress) catch _ { fail Trouble.cant_save }
-  }
-
   if @is_overtaken { fail Trouble.overtaken }
+  @write(progress) catch e {
+    @is_overtaken = e is Overtaken(_)
+    fail if @is_overtaken { Trouble.overtaken } else { Trouble.cant_save }
+  }
 }
 
-fn Slot.save_unless_overtaken(edit self, progress: Progress) {
+// The save holds progress that this game neither read nor wrote.
+type Overtaken {}
+
+fn Slot.write(edit self, progress: Progress) {
   // The folder is opened afresh, since the next run won't look in one that has been moved. Its lock
   // keeps other games from saving between the read and the write, and isn't a file to delete.
   folder = io.Folder.open_to_edit(folder_path())
   _turn = folder.lock(wait: max_wait)
 
   found = read_progress(folder, @name) catch Damaged(_) { none }
-  if found is not none and found != @last_known and found != @last_tried {
-    @is_overtaken = true
-    return
-  }
+  if found is not none and found != @last_known and found != @last_tried { fail Overtaken {} }
 
   (@last_known, @last_tried) = (found, progress)
   folder.save("{@name}.save", progress.to_file())

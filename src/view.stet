@@ -44,6 +44,8 @@ pub fn App.note_trouble(edit self, trouble: Trouble?) {
   if trouble is some(reason) { @warn(reason.message) }
 }
 
+pub fn App.is_saving(self) -> Bool { @trouble is none }
+
 fn App.turned(edit self, turn: Turn?) {
   if turn is some(made) { @spin = Spin { turn: made } }
 }
@@ -77,7 +79,7 @@ fn App.message(self) -> Text {
 // This runs again after every key or timer, so change the state only inside a handler, such as
 // `if ui.is_pressed(…)` or `if ui.every(…)`.
 pub fn show(edit app: App, look: Look) {
-  draw(app.current, app.trouble is none, app.warnings, app.message(), look, app.spin)
+  draw(app.current, app.is_saving(), app.warnings, app.message(), look, app.spin)
   handle_keys(edit app)
   if app.spin is some(spin) and ui.every("spin", frame_time) {
     app.spin = if spin.frames_left > 1 {
