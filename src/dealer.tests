@@ -1,5 +1,5 @@
 import ./dictionary { spell }
-import ./helpers { puzzle_of, readings }
+import ./helpers { puzzle_of, readings, words_of }
 import ./model { Model }
 import ./solver
 
@@ -77,9 +77,7 @@ test "three words get the best of all their scrambles, unless every one is solve
 
 test "three words get the best of all their scrambles where many are rude, or are listed as words" {
   var rng = random.new(each(0..60))
-  sources = each("ASS TIT", "FAG CUM WOP", "TITS SHIT", "GAF MUC POW", "POW WOP")
-    .words()
-    .map(word => word.char_list())
+  sources = words_of(each("ASS TIT", "FAG CUM WOP", "TITS SHIT", "GAF MUC POW", "POW WOP"))
   rings = sources[0].size
   var words = Set<List<Char>>()
   while words.size < 3 {

@@ -1,8 +1,4 @@
-import ./helpers { readings }
-
-fn new_game(seed: Int) -> Game {
-  Game.new(Frozen.of(Dictionary.built_in()), seed) else panic("nothing was dealt")
-}
+import ./helpers { Move, new_game, played, readings, rhymes }
 
 test "there's no game without a puzzle" {
   expect Game.new(Frozen.of(Dictionary.parse(each("", "cat", "cat bird", "cat bat hat"))), 1)
@@ -10,13 +6,12 @@ test "there's no game without a puzzle" {
 }
 
 test "a level that can't be scrambled is left out" {
-  game = Game.new(Frozen.of(Dictionary.parse("cat bat hat bird fish")), 1)
-    else panic("nothing was dealt")
+  game = new_game(Dictionary.parse("cat bat hat bird fish"))
   expect game.level_count() == 1 and game.round().puzzle.ring_count() == 4
 }
 
 test "the selection stops at the innermost ring and at the outermost" {
-  var game = new_game(1)
+  var game = new_game()
   game.select_inner()
   expect game.round().selected == 0
   for _ in 0..5 { game.select_outer() }
@@ -24,7 +19,7 @@ test "the selection stops at the innermost ring and at the outermost" {
 }
 
 test "hints alone win every level in par, and then the rings lock" {
-  var game = new_game(2)
+  var game = new_game(seed: 2)
   for level in 0..game.level_count() {
     game.deal(level)
     for left in reverse 0..game.round().par {
@@ -41,7 +36,7 @@ test "hints alone win every level in par, and then the rings lock" {
 }
 
 test "a new deal has new words, and starts its counts again" {
-  var game = new_game(3)
+  var game = new_game(seed: 3)
   first_words = game.round().puzzle.words
   game.select_outer()
   game.take_hint()
@@ -50,22 +45,12 @@ test "a new deal has new words, and starts its counts again" {
   expect game.round().turns() == 0 and game.round().hints == 0 and game.round().last_hint is none
 }
 
-type Move = outer | inner | turn(Direction) | hint | undo | restart
-
 test "hints finish the puzzle from wherever the player has left it" (seed: Int, moves: List<Move>) {
-  words = Dictionary.parse("bird fish frog goat wolf duck")
-  var game = Game.new(Frozen.of(words), seed) else panic("nothing was dealt")
-  game.deal(1)
-  for move in moves {
-    match move {
-      :outer => game.select_outer()
-      :inner => game.select_inner()
-      :turn(direction) => game.turn(direction)
-      :hint => game.take_hint()
-      :undo => game.undo()
-      :restart => game.restart()
-    }
-  }
+  var start = new_game(Dictionary.parse("bird fish frog goat wolf duck"), seed)
+  start.deal(1)
+
+  // The other moves would leave this puzzle for another.
+  var game = played(start, moves.filter(move => not (move is :deal | :go_to(_))))
 
   // None of the four rings is more than three notches from its planned place.
   for _ in 0..12 { game.take_hint() }
@@ -77,7 +62,7 @@ const rhyming_words = "BAT CAT HAT MAT BOG COG HOG MOG"
 
 test "words that weren't planned light up and win, in the first deal and in later ones" {
   words = Dictionary.parse(rhyming_words)
-  var game = Game.new(Frozen.of(words), 1) else panic("nothing was dealt")
+  var game = new_game(words)
   var unplanned_wins = 0
   for _ in 0..20 {
     expect game.round().puzzle.dictionary.words == words.words
@@ -93,9 +78,7 @@ test "words that weren't planned light up and win, in the first deal and in late
 
 test "if the dealer is unlucky, the level's last puzzle is dealt again as it began" {
   // Every scramble is solved unless it has DOG, which 500 tries often miss among so many.
-  rhymes = List.filled_by(1500, at => "{Char.of(u32(0x4e00 + at)) else panic("it's a letter")}AT")
-  var game = Game.new(Frozen.of(Dictionary.parse("DOG " + rhymes.join(" "))), 1)
-    else panic("nothing was dealt")
+  var game = new_game(Dictionary.parse("DOG " + rhymes(1500, "AT")))
   var repeats = 0
   for _ in 0..15 {
     last = game.round().dealt
@@ -114,9 +97,7 @@ test "if the dealer is unlucky, the level's last puzzle is dealt again as it beg
 
 test "once a level has had a start that isn't rude, it never gets one that is" {
   // A scramble with TOT in it is solved or shows TIT. The dealer often misses DOG among so many.
-  rhymes = List.filled_by(1500, at => "{Char.of(u32(0x4e00 + at)) else panic("it's a letter")}IT")
-  words = Dictionary.parse("TOT DOG " + rhymes.join(" "))
-  var game = Game.new(Frozen.of(words), 1) else panic("nothing was dealt")
+  var game = new_game(Dictionary.parse("TOT DOG " + rhymes(1500, "IT")))
   var was_polite = false
   for _ in 0..30 {
     is_polite = not readings(game.round().puzzle).contains("TIT")

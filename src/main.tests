@@ -3,7 +3,7 @@ import sockets { FakeSignals }
 import system { FakeLog, FakeStdin, FakeStdout }
 import unix { FakeTerminal }
 import extra/tui
-import ./helpers { disk_with_home, env_with_home, save_folder }
+import ./helpers { disk_with_home, env_with_home, rhymes, save_folder }
 
 with Env = env_with_home(),
   Fs, Disk, FileInfo, FileControl = disk_with_home(),
@@ -323,8 +323,7 @@ test "a list that the dealer is seldom lucky with isn't refused once it has prog
   set_time_limit(120s)
 
   // Every scramble is solved unless it has DOG, which 500 tries often miss among so many.
-  rhymes = List.filled_by(9000, at => "{Char.of(u32(0x4e00 + at)) else panic("it's a letter")}AT")
-  file = "DOG " + rhymes.join(" ")
+  file = "DOG " + rhymes(9000, "AT")
   run_as_written()
   pass_word_file(file)
   var has_played = false

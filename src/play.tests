@@ -3,7 +3,7 @@ import random
 import extra/term_ui as ui
 import extra/tui { Frame }
 import ./dictionary { Dictionary }
-import ./game { Game }
+import ./helpers { new_game, words_of }
 import ./model { Letters, Model, turned }
 import ./screen { has_star_in_hub, read_list, read_wheel }
 import ./view { App }
@@ -43,11 +43,11 @@ type Sitting {
 }
 
 fn Sitting.new(seed: Int) -> Sitting {
-  current = Game.new(Frozen.of(Dictionary.parse(word_list)), seed) else panic("nothing was dealt")
+  current = new_game(Dictionary.parse(word_list), seed)
   var sitting = Sitting {
     app: App.new(current),
     session: ui.Session.new((80, 24)),
-    model: Model { words: Set.of(word_list.words().map(word => word.char_list())), letters: [] },
+    model: Model { words: Set.of(words_of(word_list)), letters: [] },
   }
 
   sitting.expect_deal(0)

@@ -1,31 +1,7 @@
 import codec
-import ./puzzle { Direction }
+import ./helpers { Move, new_game, played, words_of }
 
 const word_list = "cat dog hen pig cow bird fish frog goat"
-
-fn new_game(take words: Dictionary, seed: Int = 1) -> Game {
-  Game.new(Frozen.of(words), seed) else panic("nothing was dealt")
-}
-
-type Move = outer | inner | turn(Direction) | hint | undo | restart | deal | go_to(u8)
-
-fn played(take start: Game, moves: [Move]) -> Game {
-  var game = start
-  for move in moves {
-    match move {
-      :outer => game.select_outer()
-      :inner => game.select_inner()
-      :turn(direction) => game.turn(direction)
-      :hint => game.take_hint()
-      :undo => game.undo()
-      :restart => game.restart()
-      :deal => game.deal(game.level)
-      :go_to(level) => game.go_to(level % game.level_count())
-    }
-  }
-
-  game
-}
 
 fn expect_to_come_back(game: Game) {
   saved = Progress.from_file(Progress.of(game).to_file()) else panic("it can't be read")
@@ -81,8 +57,6 @@ test "a file is refused if it's cut short, or has a byte changed or added" {
 
   expect Progress.from_file(file + [0]) is none
 }
-
-fn words_of(text: Str) -> List<Word> { text.words().map(word => word.char_list()) }
 
 fn clockwise(ring: Size) -> Turn { Turn { ring, direction: :clockwise } }
 

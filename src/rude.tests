@@ -1,9 +1,9 @@
 import ./dictionary { Dictionary }
-import ./helpers { puzzle_of }
+import ./helpers { puzzle_of, words_of }
 
 test "the list has the commonest rude words, with their endings" {
-  for word in "ASS ASSES TIT TITS SHIT SHITTY BITCH BITCHES WANKER WANKERS WANKING".words() {
-    expect words.has(word.char_list())
+  for word in words_of("ASS ASSES TIT TITS SHIT SHITTY BITCH BITCHES WANKER WANKERS WANKING") {
+    expect words.has(word)
   }
 }
 

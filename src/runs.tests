@@ -7,7 +7,7 @@ import server/scenarios {
   wait, write_file,
 }
 import ./dictionary { Dictionary, spell }
-import ./helpers { save_folder }
+import ./helpers { save_folder, words_of }
 import ./main
 import ./model { Model }
 import ./progress { Progress }
@@ -89,7 +89,7 @@ fn Run.interrupt(self) -> Text {
 // Wins in the fewest turns with the arrows, where there are only these words.
 fn Run.win(self, words: Str) -> ignorable Text {
   var model = Model {
-    words: Set.of(words.words().map(word => word.char_list())),
+    words: Set.of(words_of(words)),
     letters: read_list(@frame()).map(spoke => spoke.letters),
   }
 

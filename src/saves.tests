@@ -1,4 +1,4 @@
-import ./helpers { disk_with_home, env_with_home, save_folder }
+import ./helpers { disk_with_home, env_with_home, new_game, save_folder, words_of }
 import ./progress { SavedLevel }
 
 with Env = env_with_home(), Fs, Disk, FileInfo, FileControl = disk_with_home()
@@ -16,7 +16,7 @@ fn open_slot() -> Slot {
 
 // Wins by a hint, saves, and lets the lock go.
 fn save_a_win() -> ignorable Progress {
-  var game = Game.new(Frozen.of(cat_dog), seed: 1) else panic("nothing was dealt")
+  var game = new_game(cat_dog)
   game.take_hint()
   var slot = open_slot()
   slot.save(Progress.of(game))
@@ -53,8 +53,7 @@ test "a list's name never changes, or its players would lose their progress" {
 }
 
 test "each damaged save is set aside under a name of its own" {
-  foreign =
-    Game.new(Frozen.of(Dictionary.parse("hen pig")), seed: 1) else panic("nothing was dealt")
+  foreign = new_game(Dictionary.parse("hen pig"))
   damaged: List<List<u8>> = [[], [1, 2, 3, 4, 5], Progress.of(foreign).to_file()]
   for file in damaged {
     Fs.files[path_of("save")] = file
@@ -120,7 +119,7 @@ test "a second game with the same words gets the progress, but no slot" {
 
 fn progress_with(hints: Int) -> Progress {
   level = SavedLevel {
-    words: ["CAT".char_list(), "DOG".char_list()],
+    words: words_of("CAT DOG"),
     dealt: [1, 0, 0],
     turns: [],
     selected: 0,

@@ -1,6 +1,6 @@
 // A Session runs the view with no terminal.
 import ./dictionary { Dictionary, spell }
-import ./helpers { puzzle_of }
+import ./helpers { new_game, puzzle_of }
 import ./puzzle { Direction, Position }
 import ./screen { has_star_in_hub, read_list, read_wheel }
 import ./solver
@@ -14,7 +14,7 @@ const left = "\x1b[D"
 type Player { app: App, session: ui.Session }
 
 fn Player.new(take words: Dictionary = Dictionary.built_in()) -> Player {
-  current = Game.new(Frozen.of(words), seed: 7) else panic("nothing was dealt")
+  current = new_game(words, seed: 7)
   Player { app: App.new(current), session: ui.Session.new((80, 24)) }
 }
 
@@ -143,7 +143,7 @@ test "any keys can be played on a screen of any size" (columns: u8, rows: u8, ch
 
 test "the longest words fit in the list, even in wide letters" {
   words = Dictionary.parse("あいうえおかきく さしすせそたちつ")
-  current = Game.new(Frozen.of(words), seed: 1) else panic("nothing was dealt")
+  current = new_game(words)
   var player = Player { app: App.new(current), session: ui.Session.new((80, 24)) }
   screen = player.press("hhhh")
   expect screen.contains("あいうえおかきく ✓") and screen.contains("さしすせそたちつ ✓")
