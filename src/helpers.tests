@@ -3,6 +3,12 @@ import ./dictionary { Dictionary, Word, spell }
 import ./game { Game }
 import ./puzzle { Direction, Position, Puzzle }
 
+// What a terminal sends for the arrow keys.
+pub const up = "\x1b[A"
+pub const down = "\x1b[B"
+pub const right = "\x1b[C"
+pub const left = "\x1b[D"
+
 pub fn words_of(text: Str) -> List<Word> { text.words().map(word => word.char_list()) }
 
 // A list of words that differ only in their first letters, which are Chinese so that there are

@@ -2,8 +2,8 @@
 import sockets { FakeSignals }
 import system { FakeLog, FakeStdin, FakeStdout }
 import unix { FakeTerminal }
-import extra/tui
-import ./helpers { disk_with_home, env_with_home, rhymes, save_folder }
+import ./helpers { disk_with_home, env_with_home, rhymes, save_folder, up }
+import ./screen { frame_after }
 
 with Env = env_with_home(),
   Fs, Disk, FileInfo, FileControl = disk_with_home(),
@@ -16,9 +16,7 @@ with Env = env_with_home(),
 // What a terminal showed just before the program left its full screen.
 fn last_screen() -> Text {
   (drawn, _) = Stdout.out.cut_bytes("\x1b[?1049l")
-  var pane = tui.Pane.new(80, 24, 0)
-  _ = pane.push(drawn)
-  pane.frame(0).text()
+  frame_after(drawn).text()
 }
 
 test "q quits, and the terminal is put back" {
@@ -192,7 +190,7 @@ const spelling_list = "frog bird fish\ndon't ox\nchocolate FROG\n"
 test "entries that are left out are counted on the first screen, and listed after q" {
   (keys, message) = each(
     ("", "Left out 3 of 7 entries. They're listed when you quit."),
-    ("\x1b[A", "Turn the rings until every spoke spells a word, from the center outward."),
+    (up, "Turn the rings until every spoke spells a word, from the center outward."),
   )
 
   expect play(spelling_list, keys) == 0 and last_screen().lines()[22].trim() == message

@@ -1,12 +1,10 @@
 // Plays whole games by the keys, and compares the screen with the plain model after each one.
 import random
-import extra/term_ui as ui
-import extra/tui { Frame }
 import ./dictionary { Dictionary }
 import ./helpers { new_game, words_of }
-import ./model { Letters, Model, turned }
+import ./model { Model, turned }
+import ./player { Player }
 import ./screen { has_star_in_hub, read_list, read_wheel }
-import ./view { App }
 
 // These share so many letters that lucky words and unplanned wins are common.
 const word_list = "BAT CAT HAT BOG COG HOG BAG COT HOT HUT CUB BOLD COLD BAND HAND CORD"
@@ -17,10 +15,10 @@ const shapes = [(3, 4), (3, 6), (3, 8), (4, 4), (4, 5)]
 const star_rows = ["☆☆☆", "★☆☆", "★★☆", "★★★"]
 
 table Key | bytes: Str {
-  up      | "\x1b[A"
-  down    | "\x1b[B"
-  right   | "\x1b[C"
-  left    | "\x1b[D"
+  up      | helpers.up
+  down    | helpers.down
+  right   | helpers.right
+  left    | helpers.left
   hint    | "h"
   undo    | "u"
   restart | "r"
@@ -32,8 +30,7 @@ table Key | bytes: Str {
 }
 
 type Sitting {
-  app: App,
-  session: ui.Session,
+  player: Player,
   model: Model,
   level: Int = 0,
   // The puzzles of the levels that the player has been to, as they were left.
@@ -43,10 +40,8 @@ type Sitting {
 }
 
 fn Sitting.new(seed: Int) -> Sitting {
-  current = new_game(Dictionary.parse(word_list), seed)
   var sitting = Sitting {
-    app: App.new(current),
-    session: ui.Session.new((80, 24)),
+    player: Player.of(new_game(Dictionary.parse(word_list), seed)),
     model: Model { words: Set.of(words_of(word_list)), letters: [] },
   }
 
@@ -55,14 +50,8 @@ fn Sitting.new(seed: Int) -> Sitting {
   sitting
 }
 
-fn Sitting.frame(edit self) -> Frame {
-  @session.render((edit provider) => with ui.View = edit provider { view.show(edit @app, :bands) })
-}
-
-fn Sitting.shown_letters(edit self) -> Letters { read_list(@frame()).map(spoke => spoke.letters) }
-
 fn Sitting.press(edit self, key: Key) {
-  @session.send_keys(key.bytes)
+  @player.session.send_keys(key.bytes)
   last_level = shapes.size - 1
   was_asking = @is_asking
   is_used = key is not :other and (key is not :enter or @model.is_won())
@@ -99,7 +88,7 @@ fn Sitting.expect_level(edit self, level: Int) {
 
 // The model can't know what will be dealt, so it takes the letters from the screen.
 fn Sitting.expect_deal(edit self, level: Int) {
-  letters = @shown_letters()
+  letters = @player.letters()
   @model = Model { words: @model.words, letters }
   @level = level
   @model.par = @model.fewest_turns()
@@ -111,7 +100,7 @@ fn Sitting.expect_deal(edit self, level: Int) {
 fn Sitting.expect_hint(edit self) {
   turns_left = @model.fewest_turns() - 1
   (asked, better_way) = (@model.selected, @model.is_hint_clockwise())
-  (text, shown) = (@frame().text(), @shown_letters())
+  (text, shown) = (@player.frame().text(), @player.letters())
   away = if turns_left == 1 { "1 turn" } else { "{turns_left} turns" }
   for ring in 0..@model.ring_count() {
     for (way, is_clockwise) in [("clockwise", true), ("counterclockwise", false)] {
@@ -136,15 +125,15 @@ fn Sitting.expect_hint(edit self) {
 }
 
 fn Sitting.expect_screen(edit self) {
-  expect read_list(@frame()) == @model.spokes()
+  expect read_list(@player.frame()) == @model.spokes()
 
   // The wheel catches up once its ring has landed.
-  while @session.next_timeout() is some(wait) {
-    @session.advance(wait)
-    _ = @frame()
+  while @player.session.next_timeout() is some(wait) {
+    @player.session.advance(wait)
+    _ = @player.frame()
   }
 
-  frame = @frame()
+  frame = @player.frame()
   expect read_wheel(frame, @model.letters.size) == @model.spokes()
 
   text = frame.text()

@@ -7,16 +7,11 @@ import server/scenarios {
   wait, write_file,
 }
 import ./dictionary { Dictionary, spell }
-import ./helpers { save_folder, words_of }
+import ./helpers { down, left, right, save_folder, up, words_of }
 import ./main
 import ./model { Model }
 import ./progress { Progress }
-import ./screen { read_list, read_wheel }
-
-const up = "\x1b[A"
-const down = "\x1b[B"
-const right = "\x1b[C"
-const left = "\x1b[D"
+import ./screen { frame_after, read_list, read_wheel }
 
 const cant_save = "This game can't save your progress."
 const unsaved_line = "rings: can't save your progress.\n"
@@ -51,12 +46,7 @@ fn Run.new(file: Str = "") -> Run {
   run
 }
 
-fn Run.frame(self) -> Frame {
-  var pane = tui.Pane.new(80, 24, 0)
-  _ = pane.push(@process.terminal_output().bytes)
-  pane.frame(0)
-}
-
+fn Run.frame(self) -> Frame { frame_after(@process.terminal_output()) }
 fn Run.screen(self) -> Text { @frame().text() }
 fn Run.shows(self, text: Str) -> Bool { @screen().contains(text) }
 

@@ -12,6 +12,13 @@ data Glyph { char: Char, column: Int, row: Int, style: Style }
 const list_columns = 22
 const footer_rows = 2
 
+// What a terminal of 80 by 24 shows, once it has been sent this output.
+pub fn frame_after(output: [u8]) -> Frame {
+  var pane = tui.Pane.new(80, 24, 0)
+  _ = pane.push(output)
+  pane.frame(0)
+}
+
 fn glyphs(frame: Frame) -> List<Glyph> {
   var found = List<Glyph>()
   for row, runs in frame.runs() {

@@ -8,7 +8,7 @@ import ./round { Round, Stars, max_stars }
 import ./saves { Trouble }
 import ./wheel { Look, Spin }
 
-const frame_time = 25ms
+pub const frame_time = 25ms
 
 // This includes a blank column on its left.
 const sidebar_columns = 22

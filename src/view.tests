@@ -1,52 +1,8 @@
-// A Session runs the view with no terminal.
 import ./dictionary { Dictionary, spell }
-import ./helpers { new_game, puzzle_of }
+import ./helpers { down, left, new_game, puzzle_of, right, up }
+import ./player { Player }
 import ./puzzle { Direction, Position }
 import ./screen { has_star_in_hub, read_list, read_wheel }
-import ./solver
-
-const up = "\x1b[A"
-const down = "\x1b[B"
-const right = "\x1b[C"
-const left = "\x1b[D"
-
-// A game, and the screen that it's on.
-type Player { app: App, session: ui.Session }
-
-fn Player.new(take words: Dictionary = Dictionary.built_in()) -> Player {
-  current = new_game(words, seed: 7)
-  Player { app: App.new(current), session: ui.Session.new((80, 24)) }
-}
-
-// Returns the text on the screen after these keys are typed.
-fn Player.press(edit self, keys: Str) -> ignorable Text {
-  @session.send_keys(keys)
-  @frame().text()
-}
-
-fn Player.frame(edit self) -> tui.Frame {
-  @session.render((edit provider) => with ui.View = edit provider { show(edit @app, :bands) })
-}
-
-fn Player.round(self) -> Round { @app.current.round() }
-
-// Waits for a spinning ring to land, and returns the screen.
-fn Player.wait(edit self) -> ignorable Text {
-  for _ in 0..wheel.spin_frames {
-    @session.advance(frame_time)
-    @press("")
-  }
-
-  @press("")
-}
-
-// Makes the best turn with the arrow keys.
-fn Player.play_best_turn(edit self) {
-  turn = solver.hint(@round().puzzle, @round().selected) else panic("it's already solved")
-  @press(
-    down.repeat(8) + up.repeat(turn.ring) + if turn.direction is :clockwise { right } else { left }
-  )
-}
 
 test "the first screen has the goal, the keys and what each spoke reads" {
   var player = Player.new()
@@ -143,8 +99,7 @@ test "any keys can be played on a screen of any size" (columns: u8, rows: u8, ch
 
 test "the longest words fit in the list, even in wide letters" {
   words = Dictionary.parse("あいうえおかきく さしすせそたちつ")
-  current = new_game(words)
-  var player = Player { app: App.new(current), session: ui.Session.new((80, 24)) }
+  var player = Player.of(new_game(words))
   screen = player.press("hhhh")
   expect screen.contains("あいうえおかきく ✓") and screen.contains("さしすせそたちつ ✓")
 }
@@ -178,9 +133,6 @@ test "a lucky word lights up before the win, on the wheel and in the list" {
     expect spoke.lit == if is_word { [0, 1, 2] } else { [] }
   }
 }
-
-// The line that's above the help on the keys.
-fn Player.message(edit self) -> Text { @press("").lines()[22].trim() }
 
 test "only a win in par with no hints is perfect" {
   var player = Player.new()
@@ -365,17 +317,7 @@ test "the opening message stays until a key that the game uses, and doesn't come
   }
 }
 
-fn Player.win(edit self) -> ignorable Text {
-  while not @app.current.is_won() { @play_best_turn() }
-  @wait()
-}
-
 const to_last_level = "+".repeat(11)
-
-fn Player.letters(edit self) -> List<List<Char>> { read_list(@frame()).map(spoke => spoke.letters) }
-
-// The ring that the list marks, counting from 1.
-fn Player.ring(edit self) -> Int { read_list(@frame())[0].marked[0] + 1 }
 
 test "u takes back each turn and selects its ring, all the way to the deal" {
   var player = Player.new(), earlier = List<List<List<Char>>>()
@@ -601,7 +543,7 @@ fn Player.with_rings_at(take offsets: Position) -> Player {
 
   current = Game.resume(puzzle.dictionary, [Round.new(puzzle)], level: 0, seed: 1)
     else panic("it has that level")
-  Player { app: App.new(current), session: ui.Session.new((80, 24)) }
+  Player.of(current)
 }
 
 // Selects a ring, counting from 1, and returns what a hint then says.
