@@ -45,9 +45,10 @@ pub fn Player.play_best_turn(edit self) {
   )
 }
 
+// Returns the screen at the winning key, before the last ring has landed.
 pub fn Player.win(edit self) -> ignorable Text {
   while not @app.current.is_won() { @play_best_turn() }
-  @wait()
+  @press("")
 }
 
 pub fn Player.round(self) -> Round { @app.current.round() }

@@ -84,11 +84,12 @@ test "par, and what a hint says, are worked out from the puzzle" {
 
 // This was written before hints went to the selected ring. It was dealt at [1, 0, 3, 3], where the
 // innermost ring gains a turn either way, and its hint went counterclockwise.
-const early_save = "82ad17447ca10738147e5970671c74767cc47f3df60000a102310c071800c0865c"
-  + "44010003030101644446524f474442495244444c414d50444e45535400b053a002"
+const save_with_counterclockwise_hint =
+  "82ad17447ca10738147e5970671c74767cc47f3df60000a102310c071800c0865c"
+    + "44010003030101644446524f474442495244444c414d50444e45535400b053a002"
 
 test "an early save comes back with the hint that it had" {
-  file = codec.from_hex(early_save) else panic("it isn't hex")
+  file = codec.from_hex(save_with_counterclockwise_hint) else panic("it isn't hex")
   saved = Progress.from_file(file) else panic("it can't be read")
   game = saved.resume(Frozen.of(Dictionary.parse("frog bird lamp nest")), seed: 1)
     else panic("it was refused")

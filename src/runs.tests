@@ -152,7 +152,7 @@ test "every level is as it was left, however the run ended" with scenarios {
 
 // This was written before the dealer looked for rude words backward. Level 1 has a star, and level
 // 12 shows a hint. It was left at level 2, whose PAN, NOR and LOW can be turned to spell POW.
-const early_save =
+const save_with_backward_rude_word =
   "82ad17447cac0738147e5970671c74767cc47f3df60102a202310c071801c08d5a02c0865c430003010201644353"
     + "554e43464947434c454443414e590001a102310c071801c08d5a43030405000066434e4f52434f46464354554243"
     + "4c49454350414e434c4f57000060430005070000684341495243524f42434855454354554243454c4d4341544543"
@@ -170,7 +170,7 @@ const early_save =
 test "an early save comes back as it was left, though it can spell a rude word backward"
     with scenarios {
   on_a_machine(() => {
-    file = codec.from_hex(early_save) else panic("it isn't hex")
+    file = codec.from_hex(save_with_backward_rude_word) else panic("it isn't hex")
     write_file(built_in_save, file)
     first = Run.new()
     expect ["Level 2 of 12", "Turns 1,", "Stars 1 of 36"].all(text => first.shows(text))

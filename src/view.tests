@@ -27,8 +27,7 @@ test "up picks the next ring out, and right turns it clockwise" {
 test "a win lights every spoke, and only then does Enter go on to the next level" {
   var player = Player.new()
   expect player.press("\r").contains("Level 1 of")
-  while not player.app.current.is_won() { player.play_best_turn() }
-  screen = player.press("")
+  screen = player.win()
   expect screen.contains("Perfect!") and screen.count("✓") == 4
   expect player.press("\r").contains("Level 2 of")
 }
@@ -68,7 +67,7 @@ test "the levels stop at both ends, and a win at the last deals another" {
   var player = Player.new()
   expect player.press("-").contains("Level 1 of")
   expect player.press("+".repeat(15)).contains("Level 12 of")
-  expect player.press("h".repeat(24)).contains("Press Enter for another puzzle.")
+  expect player.press(hints_to_win).contains("Press Enter for another puzzle.")
   expect player.press("\r").contains("Level 12 of") and not player.app.current.is_won()
   expect player.press("-").contains("Level 11 of")
 }
@@ -148,7 +147,7 @@ test "only a win in par with no hints is perfect" {
   )
 
   player.press(detour)
-  while not player.app.current.is_won() { player.play_best_turn() }
+  player.win()
   expect player.round().hints == hints
   expect player.message() == "{praise} Press Enter for the next level."
 }
@@ -158,14 +157,14 @@ test "a hint is named for the way that the arrow keys turn" {
   var named = Set<Text>()
   for _ in 0..10 {
     player.press("nn")
-    before = read_list(player.frame()).map(spoke => spoke.letters)
+    before = player.letters()
     player.press("h")
     way = player.message().words().get(4) else panic("there's no hint")
     named.add(way)
 
     // The opposite key takes it back.
     player.press(if way == "clockwise." { left } else { right })
-    expect read_list(player.frame()).map(spoke => spoke.letters) == before
+    expect player.letters() == before
   }
 
   expect named == Set.of(["clockwise.", "counterclockwise."])
@@ -200,10 +199,10 @@ test "a turn slides its own ring, the way that it went" {
 test "a window that's too small for the wheel says so, and the list can still be played" {
   var player = Player.new()
   player.session.resize((40, 20))
-  screen = player.press("+".repeat(11) + up)
+  screen = player.press(to_last_level + up)
   expect screen.contains("Enlarge the window") and screen.contains("to see the rings.")
   expect read_list(player.frame()).count(spoke => spoke.marked == [1]) == 8
-  expect player.press("h".repeat(24)).count("✓") == 8
+  expect player.press(hints_to_win).count("✓") == 8
 }
 
 // The longest words make the tightest wheels, and the built-in list has none.
@@ -319,6 +318,9 @@ test "the opening message stays until a key that the game uses, and doesn't come
 
 const to_last_level = "+".repeat(11)
 
+// No built-in puzzle needs more, and those after the win do nothing.
+const hints_to_win = "h".repeat(24)
+
 test "u takes back each turn and selects its ring, all the way to the deal" {
   var player = Player.new(), earlier = List<List<List<Char>>>()
   player.press(to_last_level)
@@ -348,7 +350,8 @@ test "u and r take back a hint's turn and its message, but not its count" {
 test "after a win u changes nothing, and r gives a second try with nothing to take back" {
   var player = Player.new()
   start = player.press("")
-  won = player.win()
+  player.win()
+  won = player.wait()
   expect player.press("u") == won
   dealt = player.press("r")
   expect dealt == start.replace("☆", "★").replace("Stars 0", "Stars 3")
@@ -374,7 +377,7 @@ test "a level's puzzle is as it was left, whichever key comes back to it" {
   player.press("++++h" + up)
   screen = player.wait()
   (keys, stars) =
-    each(("-" + right + "+", 0), ("+" + right + "-", 0), ("-" + "h".repeat(24) + "\r", 1))
+    each(("-" + right + "+", 0), ("+" + right + "-", 0), ("-" + hints_to_win + "\r", 1))
 
   player.press(keys)
   expect player.wait() == screen.replace("Stars 0", "Stars {stars}") and screen.contains("Hint:")
@@ -384,7 +387,7 @@ test "a level's puzzle is as it was left, whichever key comes back to it" {
 test "a level that was won has a new puzzle on the way back, but - at the first deals nothing" {
   var player = Player.new()
   words = player.round().puzzle.words
-  expect player.press("h".repeat(24) + "-").contains("Solved in")
+  expect player.press(hints_to_win + "-").contains("Solved in")
   screen = player.press("+-")
   expect screen.contains("Turns 0,") and screen.contains("Hints 0")
   expect player.round().puzzle.words != words
@@ -425,14 +428,15 @@ test "any other key that the game uses cancels the question, and does its usual 
 test "n deals at once after a win, or when every turn has been taken back" {
   var player = Player.new()
   words = player.round().puzzle.words
-  expect player.press(each("h".repeat(24), "hu", "hr") + "n").contains("Hints 0")
+  expect player.press(each(hints_to_win, "hu", "hr") + "n").contains("Hints 0")
   expect player.round().puzzle.words != words
 }
 
 test "a second try can earn more stars, and a worse win takes none away" {
   var player = Player.new(Dictionary.parse("frog bird"))
   expect player.press(right + right).contains("Stars 0 of 3")
-  screen = player.win()
+  player.win()
+  screen = player.wait()
   expect screen.contains("Solved in 4 turns! ★★☆") and screen.contains("Stars 2 of 3")
   expect player.press("u") == screen and player.press("r").contains("Best ★★☆")
 
@@ -584,7 +588,7 @@ test "if the selected ring is in place, a hint turns one that isn't, and selects
 
 test "after a win at the last level, + changes nothing, and Enter deals and keeps the best" {
   var player = Player.new()
-  player.press(to_last_level + "h".repeat(24))
+  player.press(to_last_level + hints_to_win)
   won = player.wait()
   expect won.contains("Solved in") and player.press("+") == won and player.press("=") == won
 
