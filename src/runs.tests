@@ -94,6 +94,65 @@ fn Run.win(self, words: Str) -> ignorable Text {
   @screen()
 }
 
+fn saved_progress() -> Progress? { Progress.from_file(try read_file_bytes(built_in_save)) }
+
+// ---- Coming back
+
+test "every level is as it was left, however the run ended" with scenarios {
+  on_a_machine(() => {
+    first = Run.new()
+    dealt = first.press("+".repeat(11))
+    twelfth = first.press(right)
+    eleventh = first.press("-" + up + left)
+    expect eleventh.contains("Level 11 of") and eleventh.contains("Turns 1,")
+    match each(0..6) {
+      0 => first.process.type_text("q")
+      1 => first.process.type_text("\x03")
+      2 => first.process.signal(:hup)
+      3 => first.process.signal(:term)
+      4 => first.process.close_input()
+      else => {
+        wait(800ms)  // With the press, that's a second since the last key.
+        first.process.signal(:kill)
+      }
+    }
+
+    expect becomes_true(5s, () => first.process.exit_code() is not none)
+    second = Run.new()
+    expect second.screen() == eleventh
+    expect read_list(second.frame()).all(spoke => spoke.marked == [1])
+    expect second.press("+") == twelfth and second.press("u") == dealt
+  })
+}
+
+test "a key just before the end isn't lost, even while an earlier one is being saved"
+    with scenarios {
+  on_a_machine(() => {
+    first = Run.new("frog")
+    first.process.type_text(right)
+    wait(each(1ms, 50ms))
+    first.process.type_text("hr" + each("q", "\x03"))
+    expect first.process.wait_for_exit(5s) is not none
+    second = Run.new("frog")
+    expect second.shows("Turns 0,") and second.shows("Hints 1")
+  })
+}
+
+test "a kill while a key is held down loses at most the last second" with scenarios {
+  on_a_machine(() => {
+    first = Run.new("frog")
+    for _ in 0..60 {
+      first.process.type_text(right)
+      wait(50ms)
+    }
+
+    first.process.signal(:kill)
+    expect first.process.wait_for_exit(5s) is not none
+    screen = Run.new("frog").screen()
+    expect any turns in 40..=60 { screen.contains("Turns {turns},") }
+  })
+}
+
 test "a hint still counts after u, r and a new run" with scenarios {
   on_a_machine(() => {
     first = Run.new("frog")
@@ -123,30 +182,38 @@ test "a hint on the selected ring comes back in a new run, and u takes it back" 
   })
 }
 
-test "every level is as it was left, however the run ended" with scenarios {
+test "the question about n doesn't come back in a new run" with scenarios {
   on_a_machine(() => {
-    first = Run.new()
-    dealt = first.press("+".repeat(11))
-    twelfth = first.press(right)
-    eleventh = first.press("-" + up + left)
-    expect eleventh.contains("Level 11 of") and eleventh.contains("Turns 1,")
-    match each(0..6) {
-      0 => first.process.type_text("q")
-      1 => first.process.type_text("\x03")
-      2 => first.process.signal(:hup)
-      3 => first.process.signal(:term)
-      4 => first.process.close_input()
-      else => {
-        wait(800ms)  // With the press, that's a second since the last key.
-        first.process.signal(:kill)
-      }
+    question = "Press n again to give up this puzzle."
+    first = Run.new("frog")
+    asking = first.press(right + "n")
+    expect asking.contains(question) and asking.contains("Turns 1,")
+    first.quit()
+
+    second = Run.new("frog")
+    expect not second.shows(question) and second.press("n") == asking
+    expect second.press("n").contains("Turns 0,")
+  })
+}
+
+test "each list of words has its own progress, whatever its file is like" with scenarios {
+  on_a_machine(() => {
+    first = Run.new("cat")
+    won = first.win("CAT DOG")
+    first.quit()
+
+    same = Run.new("same")
+    expect same.screen().count("✓") == 2 and same.shows("Stars 3 of 3")
+    expect same.shows("Left out 1 of 4 entries.")
+    same.quit()
+
+    for file in ["hen", ""] {
+      other = Run.new(file)
+      expect other.shows("Stars 0 of")
+      other.quit()
     }
 
-    expect becomes_true(5s, () => first.process.exit_code() is not none)
-    second = Run.new()
-    expect second.screen() == eleventh
-    expect read_list(second.frame()).all(spoke => spoke.marked == [1])
-    expect second.press("+") == twelfth and second.press("u") == dealt
+    expect Run.new("cat").screen() == won
   })
 }
 
@@ -187,26 +254,7 @@ test "an early save comes back as it was left, though it can spell a rude word b
   })
 }
 
-test "each list of words has its own progress, whatever its file is like" with scenarios {
-  on_a_machine(() => {
-    first = Run.new("cat")
-    won = first.win("CAT DOG")
-    first.quit()
-
-    same = Run.new("same")
-    expect same.screen().count("✓") == 2 and same.shows("Stars 3 of 3")
-    expect same.shows("Left out 1 of 4 entries.")
-    same.quit()
-
-    for file in ["hen", ""] {
-      other = Run.new(file)
-      expect other.shows("Stars 0 of")
-      other.quit()
-    }
-
-    expect Run.new("cat").screen() == won
-  })
-}
+// ---- Damaged saves
 
 test "a damaged save is set aside, and play starts afresh" with scenarios {
   on_a_machine(() => {
@@ -226,18 +274,17 @@ test "a damaged save is set aside, and play starts afresh" with scenarios {
   })
 }
 
-test "with a file in place of the folder, the game says that it can't save, and plays"
-    with scenarios {
+test "a damaged save is no reason to stop saving" with scenarios {
   on_a_machine(() => {
-    write_file(save_folder, "mine")
-    run = Run.new("same")
-    expect run.shows("can't save") and run.shows("Left out 1 of 4 entries.")
-    screen = run.win("CAT DOG")
-    expect screen.contains("Perfect!") and not screen.contains("can't save")
-    run.quit()
-    expect read_file_bytes(save_folder) == "mine".bytes
+    Run.new("ox").quit()
+    write_file(frog_save, "torn")
+    run = Run.new("ox")
+    expect run.shows("Your save was damaged") and not run.shows("Not saving")
+    expect run.quit() == left_out_line
   })
 }
+
+// ---- Two games at once
 
 test "a second game with the same words starts from the progress, and saves nothing"
     with scenarios {
@@ -271,6 +318,51 @@ test "a second game shows that it isn't saving after every key, and says so afte
   })
 }
 
+test "Ctrl-C prints nothing in a second game, which has shown that it isn't saving" with scenarios {
+  on_a_machine(() => {
+    _ = Run.new("ox")
+    second = Run.new("ox")
+    expect second.shows("Not saving") and second.interrupt() == ""
+  })
+}
+
+test "a second game says that the save is damaged, and leaves it for the first to write again"
+    with scenarios {
+  on_a_machine(() => {
+    first = Run.new("ox")
+    write_file(frog_save, "torn")
+    second = Run.new("ox")
+    left_out = "Left out 1 of 3 entries. They're listed when you quit."
+    expect second.screen().lines()[20..23].map(line => line.trim()) == [
+      "Your save was damaged, so you're starting afresh.",
+      "Another game is running with these words, so this one won't save.",
+      left_out,
+    ]
+
+    second.press("x")
+    expect not second.shows("was damaged") and not second.shows("won't save")
+    expect second.shows(left_out) and second.shows("Not saving")
+    second.quit()
+    expect read_file_bytes(frog_save) == "torn".bytes
+
+    expect not first.press(up).contains("Not saving")
+    first.quit()
+    expect read_list(Run.new("ox").frame())[0].marked == [1]
+    expect read_file_bytes(frog_save.replace(".save", ".damaged-1")) is none
+  })
+}
+
+test "a game that isn't saving gives hints, which the next run doesn't know of" with scenarios {
+  on_a_machine(() => {
+    first = Run.new("frog")
+    second = Run.new("frog")
+    expect second.shows("won't save") and second.press("h").contains("Hint: turned ring 1")
+    expect second.win("FROG BIRD").contains("with 1 hint. ★☆☆")
+    for run in [second, first] { run.quit() }
+    expect Run.new("frog").shows("Hints 0")
+  })
+}
+
 test "a forgotten game leaves alone the stars that were won after its lock was deleted"
     with scenarios {
   words = Dictionary.built_in().words.map(word => spell(word)).join(" ")
@@ -299,42 +391,113 @@ test "a forgotten game leaves alone the stars that were won after its lock was d
   })
 }
 
-test "a game that isn't saving gives hints, which the next run doesn't know of" with scenarios {
-  on_a_machine(() => {
-    first = Run.new("frog")
-    second = Run.new("frog")
-    expect second.shows("won't save") and second.press("h").contains("Hint: turned ring 1")
-    expect second.win("FROG BIRD").contains("with 1 hint. ★☆☆")
-    for run in [second, first] { run.quit() }
-    expect Run.new("frog").shows("Hints 0")
-  })
-}
-
-test "a key just before the end isn't lost, even while an earlier one is being saved"
+test "of two games that save at the same time, one does, and the other says that it doesn't"
     with scenarios {
   on_a_machine(() => {
-    first = Run.new("frog")
+    first = Run.new()
+    remove_file("{save_folder}/built-in.lock")
+    second = Run.new()
+    set_disk_fault(:slow(50ms))
     first.process.type_text(right)
-    wait(each(1ms, 50ms))
-    first.process.type_text("hr" + each("q", "\x03"))
-    expect first.process.wait_for_exit(5s) is not none
-    second = Run.new("frog")
-    expect second.shows("Turns 0,") and second.shows("Hints 1")
+    wait(each(0ms, 25ms, 75ms))
+    second.press(up)
+    wait(1s)
+
+    saved = saved_progress() else panic("nothing was saved")
+    expect first.shows("Not saving") == saved.levels[0].turns.is_empty()
+    expect second.shows("Not saving") == (saved.levels[0].selected == 0)
+    expect first.shows("Not saving") != second.shows("Not saving")
   })
 }
 
-test "a kill while a key is held down loses at most the last second" with scenarios {
+test "a save that's copied in stops a game saving for good, even once it's removed" with scenarios {
   on_a_machine(() => {
-    first = Run.new("frog")
-    for _ in 0..60 {
-      first.process.type_text(right)
-      wait(50ms)
+    run = Run.new("frog")
+    copied = read_file_bytes(frog_save) else panic("nothing was saved")
+    expect run.press("hh").contains("Solved in")
+    wait(1s)
+    write_file(frog_save, copied)
+    overtaken = "Another game has saved newer progress, so this one won't save."
+    expect run.press("r").contains(overtaken) and run.shows("Not saving")
+
+    remove_file(frog_save)
+    expect not run.press(up).contains("save") and run.shows("Not saving")
+    expect run.quit() == unsaved_line and read_file_bytes(frog_save) is none
+  })
+}
+
+// ---- Failing disks
+
+fn put_folder_in_place_of_save(save: Str = built_in_save) {
+  main_host().edit_disk(disk => {
+    disk.files["moved"] = disk.files.swap_remove(save) else panic("nothing was saved")
+    disk.folders[save] = true
+  })
+}
+
+fn put_save_back() {
+  main_host().edit_disk(disk => {
+    _ = disk.folders.swap_remove(built_in_save)
+    disk.files[built_in_save] = disk.files.swap_remove("moved") else panic("it wasn't moved")
+  })
+}
+
+test "with a file in place of the folder, the game says that it can't save, and plays"
+    with scenarios {
+  on_a_machine(() => {
+    write_file(save_folder, "mine")
+    run = Run.new("same")
+    expect run.shows("can't save") and run.shows("Left out 1 of 4 entries.")
+    screen = run.win("CAT DOG")
+    expect screen.contains("Perfect!") and not screen.contains("can't save")
+    run.quit()
+    expect read_file_bytes(save_folder) == "mine".bytes
+  })
+}
+
+test "with no folder to save in, every level shows that beside its wheel and its list"
+    with scenarios {
+  on_a_machine(() => {
+    write_file(save_folder, "mine")
+    run = Run.new()
+    expect run.shows("Not saving") and run.shows(cant_save)
+    run.press("x")  // read_wheel would take that message's capital for a ring's letter.
+    for level, spokes in [4, 6, 8, 4, 6, 4, 8, 4, 6, 8, 6, 8] {
+      expect run.shows("Level {level + 1} of 12") and run.shows("Not saving")
+      list = read_list(run.frame())
+      expect list.size == spokes and read_wheel(run.frame(), list.size) == list
+      run.press("+")
     }
 
+    expect run.quit() == unsaved_line
+  })
+}
+
+test "a full disk is said on the first screen, and leaves the old save" with scenarios {
+  on_a_machine(() => {
+    first = Run.new("cat")
+    won = first.win("CAT DOG")
+    first.quit()
+
+    set_disk_fault(:full)
+    second = Run.new("cat")
+    expect second.shows("can't save") and second.press("n").contains("Turns 0,")
+    second.quit()
+    set_disk_fault(:ok)
+    expect Run.new("cat").screen() == won
+  })
+}
+
+test "a slow disk isn't taken for a failing one" with scenarios {
+  on_a_machine(() => {
+    first = Run.new("frog")
+    set_disk_fault(:slow(3s))
+    first.press("h")
+    wait(20s)
+    expect first.shows("Hints 1") and not first.shows("can't save")
+    set_disk_fault(:ok)
     first.process.signal(:kill)
-    expect first.process.wait_for_exit(5s) is not none
-    screen = Run.new("frog").screen()
-    expect any turns in 40..=60 { screen.contains("Turns {turns},") }
+    expect first.process.wait_for_exit(5s) is not none and Run.new("frog").shows("Hints 1")
   })
 }
 
@@ -350,20 +513,6 @@ test "a save that fails during play is said once, and is tried again" with scena
     set_disk_fault(:ok)
     first.quit()
     expect Run.new("frog").shows("Hints 1")
-  })
-}
-
-fn put_folder_in_place_of_save(save: Str = built_in_save) {
-  main_host().edit_disk(disk => {
-    disk.files["moved"] = disk.files.swap_remove(save) else panic("nothing was saved")
-    disk.folders[save] = true
-  })
-}
-
-fn put_save_back() {
-  main_host().edit_disk(disk => {
-    _ = disk.folders.swap_remove(built_in_save)
-    disk.files[built_in_save] = disk.files.swap_remove("moved") else panic("it wasn't moved")
   })
 }
 
@@ -401,7 +550,17 @@ test "the player is told whenever saving stops, however the disk comes and goes"
   })
 }
 
-fn saved_progress() -> Progress? { Progress.from_file(try read_file_bytes(built_in_save)) }
+test "Ctrl-C says that the last save failed, unless the screen was showing that" with scenarios {
+  on_a_machine(() => {
+    run = Run.new("ox")
+    put_folder_in_place_of_save(frog_save)
+    is_shown = each(false, true)
+    if is_shown { expect run.press(up).contains("Not saving") }
+    expect run.interrupt() == if is_shown { "" } else { unsaved_line }
+  })
+}
+
+// ---- Every kind of trouble
 
 type Mishap = nothing | damaged_save | unreadable_save | full_disk | other_game | deleted_lock
 
@@ -435,71 +594,6 @@ test "whatever goes wrong before or during play, the player is told exactly if a
   })
 }
 
-test "of two games that save at the same time, one does, and the other says that it doesn't"
-    with scenarios {
-  on_a_machine(() => {
-    first = Run.new()
-    remove_file("{save_folder}/built-in.lock")
-    second = Run.new()
-    set_disk_fault(:slow(50ms))
-    first.process.type_text(right)
-    wait(each(0ms, 25ms, 75ms))
-    second.press(up)
-    wait(1s)
-
-    saved = saved_progress() else panic("nothing was saved")
-    expect first.shows("Not saving") == saved.levels[0].turns.is_empty()
-    expect second.shows("Not saving") == (saved.levels[0].selected == 0)
-    expect first.shows("Not saving") != second.shows("Not saving")
-  })
-}
-
-test "with no folder to save in, every level shows that beside its wheel and its list"
-    with scenarios {
-  on_a_machine(() => {
-    write_file(save_folder, "mine")
-    run = Run.new()
-    expect run.shows("Not saving") and run.shows(cant_save)
-    run.press("x")  // read_wheel would take that message's capital for a ring's letter.
-    for level, spokes in [4, 6, 8, 4, 6, 4, 8, 4, 6, 8, 6, 8] {
-      expect run.shows("Level {level + 1} of 12") and run.shows("Not saving")
-      list = read_list(run.frame())
-      expect list.size == spokes and read_wheel(run.frame(), list.size) == list
-      run.press("+")
-    }
-
-    expect run.quit() == unsaved_line
-  })
-}
-
-test "a slow disk isn't taken for a failing one" with scenarios {
-  on_a_machine(() => {
-    first = Run.new("frog")
-    set_disk_fault(:slow(3s))
-    first.press("h")
-    wait(20s)
-    expect first.shows("Hints 1") and not first.shows("can't save")
-    set_disk_fault(:ok)
-    first.process.signal(:kill)
-    expect first.process.wait_for_exit(5s) is not none and Run.new("frog").shows("Hints 1")
-  })
-}
-
-test "a full disk is said on the first screen, and leaves the old save" with scenarios {
-  on_a_machine(() => {
-    first = Run.new("cat")
-    won = first.win("CAT DOG")
-    first.quit()
-
-    set_disk_fault(:full)
-    second = Run.new("cat")
-    expect second.shows("can't save") and second.press("n").contains("Turns 0,")
-    second.quit()
-    set_disk_fault(:ok)
-    expect Run.new("cat").screen() == won
-  })
-}
-
 test "no kill, power cut or failing disk spoils a save, or takes stars away" with scenarios {
   set_time_limit(120s)
   on_a_machine(() => {
@@ -515,89 +609,5 @@ test "no kill, power cut or failing disk spoils a save, or takes stars away" wit
 
     last = Run.new("cat")
     expect last.shows("Stars 3 of 3") and not last.shows("save")
-  })
-}
-
-test "Ctrl-C prints nothing in a second game, which has shown that it isn't saving" with scenarios {
-  on_a_machine(() => {
-    _ = Run.new("ox")
-    second = Run.new("ox")
-    expect second.shows("Not saving") and second.interrupt() == ""
-  })
-}
-
-test "Ctrl-C says that the last save failed, unless the screen was showing that" with scenarios {
-  on_a_machine(() => {
-    run = Run.new("ox")
-    put_folder_in_place_of_save(frog_save)
-    is_shown = each(false, true)
-    if is_shown { expect run.press(up).contains("Not saving") }
-    expect run.interrupt() == if is_shown { "" } else { unsaved_line }
-  })
-}
-
-test "a second game says that the save is damaged, and leaves it for the first to write again"
-    with scenarios {
-  on_a_machine(() => {
-    first = Run.new("ox")
-    write_file(frog_save, "torn")
-    second = Run.new("ox")
-    left_out = "Left out 1 of 3 entries. They're listed when you quit."
-    expect second.screen().lines()[20..23].map(line => line.trim()) == [
-      "Your save was damaged, so you're starting afresh.",
-      "Another game is running with these words, so this one won't save.",
-      left_out,
-    ]
-
-    second.press("x")
-    expect not second.shows("was damaged") and not second.shows("won't save")
-    expect second.shows(left_out) and second.shows("Not saving")
-    second.quit()
-    expect read_file_bytes(frog_save) == "torn".bytes
-
-    expect not first.press(up).contains("Not saving")
-    first.quit()
-    expect read_list(Run.new("ox").frame())[0].marked == [1]
-    expect read_file_bytes(frog_save.replace(".save", ".damaged-1")) is none
-  })
-}
-
-test "a damaged save is no reason to stop saving" with scenarios {
-  on_a_machine(() => {
-    Run.new("ox").quit()
-    write_file(frog_save, "torn")
-    run = Run.new("ox")
-    expect run.shows("Your save was damaged") and not run.shows("Not saving")
-    expect run.quit() == left_out_line
-  })
-}
-
-test "a save that's copied in stops a game saving for good, even once it's removed" with scenarios {
-  on_a_machine(() => {
-    run = Run.new("frog")
-    copied = read_file_bytes(frog_save) else panic("nothing was saved")
-    expect run.press("hh").contains("Solved in")
-    wait(1s)
-    write_file(frog_save, copied)
-    overtaken = "Another game has saved newer progress, so this one won't save."
-    expect run.press("r").contains(overtaken) and run.shows("Not saving")
-
-    remove_file(frog_save)
-    expect not run.press(up).contains("save") and run.shows("Not saving")
-    expect run.quit() == unsaved_line and read_file_bytes(frog_save) is none
-  })
-}
-
-test "the question about n doesn't come back in a new run" with scenarios {
-  on_a_machine(() => {
-    question = "Press n again to give up this puzzle."
-    first = Run.new("frog")
-    asking = first.press(right + "n")
-    expect asking.contains(question) and asking.contains("Turns 1,")
-    first.quit()
-
-    second = Run.new("frog")
-    expect not second.shows(question) and second.press("n") == asking
-    expect second.press("n").contains("Turns 0,")
   })
 }
