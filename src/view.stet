@@ -3,7 +3,7 @@ import unicode
 import extra/term_ui as ui
 import extra/tui { Run, Style }
 import ./game { Game }
-import ./puzzle { Turn }
+import ./puzzle { Direction, Turn }
 import ./round { Round, Stars, max_stars }
 import ./saves { Trouble }
 import ./wheel { Look, Spin }
@@ -60,13 +60,7 @@ fn App.go_to(edit self, level: Int) {
   @spin = none
 }
 
-// n is beside h, so a slip mustn't throw away a puzzle that has been started.
-fn App.deal_or_ask(edit self, has_asked: Bool) {
-  if @current.round().turns() > 0 and not @current.is_won() and not has_asked {
-    @is_confirming = true
-    return
-  }
-
+fn App.deal(edit self) {
   @current.deal(@current.level)
   @spin = none
 }
@@ -133,43 +127,79 @@ fn draw(current: Game, is_saving: Bool, warnings: [Text], message: Str, look: Lo
 
 fn wrapped_rows(text: Str, columns: Size) -> Size { tui.wrap([Run { text }], columns).size }
 
+// What a key that the game uses asks for.
+type Command =
+  | select_outer
+  | select_inner
+  | turn(Direction)
+  | hint
+  | undo
+  | restart
+  | deal
+  | level_up
+  | level_down
+  | go_on
+  | quit
+
+// Any key at all takes the warnings away. The opening message and the question about n stay until
+// a command, even one that changes nothing.
 fn handle_keys(edit app: App) {
+  if is_any_key_pressed() { app.warnings.clear() }
+  command = pressed_command(app.current.is_won()) else return
+  app.opening_message = none
+  app.is_confirming = app.should_ask_before(command)
+  if not app.is_confirming { app.carry_out(command) }
+}
+
+// This leaves the key for `pressed_command`.
+fn is_any_key_pressed() -> Bool {
+  var is_pressed = false
   ui.intercept_keys(event => {
-    if event is :key(_, _) { app.warnings.clear() }
+    if event is :key(_, _) { is_pressed = true }
     false
   })
 
-  if app.is_pressed(:up) { app.current.select_outer() }
-  if app.is_pressed(:down) { app.current.select_inner() }
-  if app.is_pressed(:right) { app.turned(app.current.turn(:clockwise)) }
-  if app.is_pressed(:left) { app.turned(app.current.turn(:counterclockwise)) }
-  if app.is_typed("hH?") { app.turned(app.current.take_hint()) }
-  if app.is_typed("uU") { app.turned(app.current.undo()) }
-  if app.is_typed("rR") { app.restart() }
-
-  has_asked = app.is_confirming
-  if app.is_typed("nN") { app.deal_or_ask(has_asked) }
-
-  (level, is_last) = (app.current.level, app.current.is_last_level())
-  if app.is_typed("+=") and not is_last { app.go_to(level + 1) }
-  if app.is_typed("-") and level > 0 { app.go_to(level - 1) }
-  if app.current.is_won() and app.is_pressed(:enter) {
-    app.go_to(if is_last { level } else { level + 1 })
-  }
-
-  if app.is_typed("qQ") { ui.quit() }
-}
-
-// Every key that the game uses comes through here, and takes away the opening message and the
-// question about n.
-fn App.is_pressed(edit self, key: tui.Key) -> Bool {
-  is_pressed = ui.is_pressed(key)
-  if is_pressed { (@opening_message, @is_confirming) = (none, false) }
   is_pressed
 }
 
-fn App.is_typed(edit self, keys: Str) -> Bool {
-  keys.char_list().any(key => @is_pressed(:char(key)))
+fn pressed_command(is_won: Bool) -> Command? {
+  if ui.is_pressed(:up) { return :select_outer }
+  if ui.is_pressed(:down) { return :select_inner }
+  if ui.is_pressed(:right) { return :turn(:clockwise) }
+  if ui.is_pressed(:left) { return :turn(:counterclockwise) }
+  if is_typed("hH?") { return :hint }
+  if is_typed("uU") { return :undo }
+  if is_typed("rR") { return :restart }
+  if is_typed("nN") { return :deal }
+  if is_typed("+=") { return :level_up }
+  if is_typed("-") { return :level_down }
+  if is_won and ui.is_pressed(:enter) { return :go_on }
+  if is_typed("qQ") { return :quit }
+  none
+}
+
+fn is_typed(keys: Str) -> Bool { keys.char_list().any(key => ui.is_pressed(:char(key))) }
+
+// n is beside h, so a slip mustn't throw away a puzzle that has been started. A second n does.
+fn App.should_ask_before(self, command: Command) -> Bool {
+  command is :deal and not @is_confirming and @current.round().turns() > 0 and not @current.is_won()
+}
+
+fn App.carry_out(edit self, command: Command) {
+  (level, is_last) = (@current.level, @current.is_last_level())
+  match command {
+    :select_outer => @current.select_outer()
+    :select_inner => @current.select_inner()
+    :turn(direction) => @turned(@current.turn(direction))
+    :hint => @turned(@current.take_hint())
+    :undo => @turned(@current.undo())
+    :restart => @restart()
+    :deal => @deal()
+    :level_up => if not is_last { @go_to(level + 1) }
+    :level_down => if level > 0 { @go_to(level - 1) }
+    :go_on => @go_to(if is_last { level } else { level + 1 })
+    :quit => ui.quit()
+  }
 }
 
 // "Not saving" gets the first row that the list leaves.
