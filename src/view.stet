@@ -73,7 +73,7 @@ fn App.message(self) -> Text {
 // This runs again after every key or timer, so change the state only inside a handler, such as
 // `if ui.is_pressed(…)` or `if ui.every(…)`.
 pub fn show(edit app: App, look: Look) {
-  draw(app.current, app.is_saving(), app.warnings, app.message(), look, app.spin)
+  draw(app, look)
   handle_keys(edit app)
   if app.spin is some(spin) and ui.every("spin", frame_time) {
     app.spin = if spin.frames_left > 1 {
@@ -85,12 +85,13 @@ pub fn show(edit app: App, look: Look) {
 }
 
 // A small window gives its room to the list of spokes and the message before anything else.
-fn draw(current: Game, is_saving: Bool, warnings: [Text], message: Str, look: Look, spin: Spin?) {
-  round = current.round()
+fn draw(app: App, look: Look) {
+  round = app.current.round()
+  message = app.message()
   ui.with_size((columns, rows) => {
     // The goal is the longest message. Keeping room for it stops the wheel from jumping.
     message_rows = max(wrapped_rows(goal, columns), wrapped_rows(message, columns))
-    warning_rows = warnings.sum(warning => wrapped_rows(warning, columns))
+    warning_rows = app.warnings.sum(warning => wrapped_rows(warning, columns))
     is_narrow = columns < sidebar_columns + wheel.notice_columns
     notice_rows = if is_narrow { wheel.notice.size } else { 0 }
     spare_rows = rows - notice_rows - round.puzzle.spoke_count() - warning_rows - message_rows
@@ -107,19 +108,23 @@ fn draw(current: Game, is_saving: Bool, warnings: [Text], message: Str, look: Lo
       if is_narrow {
         ui.spacer()
       } else {
-        ui.canvas((edit frame) => wheel.draw(edit frame, round.puzzle, round.selected, look, spin))
+        ui.canvas(
+          (edit frame) => wheel.draw(edit frame, round.puzzle, round.selected, look, app.spin)
+        )
       }
 
-      sidebar(current, is_saving)
+      sidebar(app)
     })
 
-    for warning in warnings { ui.text(warning, style: alert, align: :center) }
-    style = if current.is_won() { success } else { Style {} }
+    for warning in app.warnings { ui.text(warning, style: alert, align: :center) }
+    style = if app.current.is_won() { success } else { Style {} }
     ui.column(height: :fixed(message_rows), () => {
       ui.text(message, style: style, align: :center)
     })
 
-    if spare_rows - status_rows(is_saving) >= wrapped_rows(key_help, columns) {
+    // The help gives way to "Not saving", but to none of the sidebar's other extras.
+    not_saving_rows = if app.is_saving() { 0 } else { 1 }
+    if spare_rows - not_saving_rows >= wrapped_rows(key_help, columns) {
       ui.text(key_help, style: faint, align: :center)
     }
   })
@@ -202,39 +207,54 @@ fn App.carry_out(edit self, command: Command) {
   }
 }
 
-// "Not saving" gets the first row that the list leaves.
-fn status_rows(is_saving: Bool) -> Size {
-  if is_saving { 0 } else { 1 }
+// The sidebar's lines other than the list of spokes, from the most important to the least. In a
+// short window, the last gives way first.
+type Extra =
+  | not_saving
+  | turns
+  | level
+  | hints
+  | words
+  | title
+  | stars
+  | best
+  | gap_below_list
+  | gap_above_list
+
+fn extras_that_fit(rows: Size, is_saving: Bool) -> List<Extra> {
+  var extras = Extra.all.filter(extra => extra is not :not_saving or not is_saving)
+  extras.truncate(rows)
+  extras
 }
 
-fn sidebar(current: Game, is_saving: Bool) {
+fn sidebar(app: App) {
+  current = app.current
   round = current.round()
   spokes = round.puzzle.spoke_count()
   ui.with_size(width: :fixed(sidebar_columns - 1), (_, rows) => {
-    // The less that a line matters, the more spare rows it needs before it's shown.
-    spare_rows = rows - spokes - status_rows(is_saving)
+    shown = extras_that_fit(max(rows - spokes, 0), app.is_saving())
     ui.spacer()
-    if spare_rows >= 5 {
+    if shown.has(:title) {
       ui.label("Spinning Letter Rings", style: Style { bold: true })
     }
 
-    if spare_rows >= 2 {
+    if shown.has(:level) {
       ui.label("Level {current.level + 1} of {current.level_count()}")
     }
 
-    if spare_rows >= 9 { ui.label("") }
+    if shown.has(:gap_above_list) { ui.label("") }
     for spoke in 0..spokes { ui.styled_text(spoke_line(round, spoke), wraps: false) }
+    if shown.has(:gap_below_list) { ui.label("") }
 
-    if spare_rows >= 8 { ui.label("") }
-    if spare_rows >= 4 { ui.label("Words {round.puzzle.lit_count()} of {spokes}") }
-    if spare_rows >= 1 { ui.label("Turns {round.turns()}, par {round.par}") }
-    if spare_rows >= 3 { ui.label("Hints {round.hints}") }
-    if spare_rows >= 7 { ui.label("Best {star_row(round.best)}") }
-    if spare_rows >= 6 {
+    if shown.has(:words) { ui.label("Words {round.puzzle.lit_count()} of {spokes}") }
+    if shown.has(:turns) { ui.label("Turns {round.turns()}, par {round.par}") }
+    if shown.has(:hints) { ui.label("Hints {round.hints}") }
+    if shown.has(:best) { ui.label("Best {star_row(round.best)}") }
+    if shown.has(:stars) {
       ui.label("Stars {current.total_stars()} of {current.possible_stars()}")
     }
 
-    if spare_rows >= 0 and not is_saving { ui.label("Not saving", style: alert) }
+    if shown.has(:not_saving) { ui.label("Not saving", style: alert) }
     ui.spacer()
   })
 }
