@@ -86,12 +86,11 @@ fn improved(take start: Puzzle, candidates: [Word], edit rng: Rng) -> Puzzle {
   best
 }
 
-// A puzzle from a save. Returns none if it's one that could never have been dealt. Earlier versions
-// dealt some that can spell a rude word backward, and their saves have to open.
-pub fn redeal(dictionary: Frozen<Dictionary>, words: [Word], position: Position) -> Puzzle? {
+// Returns the puzzle that a save describes, or none if no version of the game could have dealt it.
+pub fn check_saved(dictionary: Frozen<Dictionary>, words: [Word], position: Position) -> Puzzle? {
   claim if result is some(dealt) { not dealt.wins_at(dealt.position) }
   claim if result is some(dealt) { identical(dealt.dictionary, dictionary) }
-  claim if result is some(dealt) and dictionary.is_built_in { rude.never_shows(dealt) }
+  claim if result is some(dealt) and dictionary.is_built_in { rude.never_shows_outward(dealt) }
 
   is_puzzle = min_spokes <= words.size <= max_spokes
     and min_letters <= position.size <= max_letters
@@ -103,11 +102,14 @@ pub fn redeal(dictionary: Frozen<Dictionary>, words: [Word], position: Position)
   if may_be_played(puzzle) { puzzle } else { none }
 }
 
-// A word file may leave no way around a rude word, so there it's only a flaw.
+// What every puzzle has to meet, even one from a save. A word file may leave no way around a rude
+// word, so there it's only a flaw.
 fn may_be_played(puzzle: Puzzle) -> Bool {
-  not puzzle.is_solved() and not (puzzle.dictionary.is_built_in and rude.can_show(puzzle))
+  not puzzle.is_solved() and not (puzzle.dictionary.is_built_in and rude.can_show_outward(puzzle))
 }
 
+// A new puzzle mustn't spell a rude word backward either. A saved one isn't held to that, since
+// earlier versions dealt some that can, and their saves have to open.
 fn may_be_dealt(puzzle: Puzzle) -> Bool {
   may_be_played(puzzle) and not (puzzle.dictionary.is_built_in and rude.can_show_backward(puzzle))
 }
@@ -118,7 +120,7 @@ type Flaws = (Int, Int, Bool)
 const flawless: Flaws = (0, 0, false)
 
 fn flaws(puzzle: Puzzle) -> Flaws {
-  (rude.count_showing(puzzle), puzzle.lit_count(), is_one_turn_from_winning(puzzle))
+  (rude.count_showing_either_way(puzzle), puzzle.lit_count(), is_one_turn_from_winning(puzzle))
 }
 
 fn is_one_turn_from_winning(puzzle: Puzzle) -> Bool {

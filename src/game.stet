@@ -1,5 +1,5 @@
-// A sitting at the game: the level, its puzzle, and what the player can do to them. This module
-// knows nothing about the screen.
+// A game: a puzzle at each level, the level that the player is at, and what they can do there.
+// This module knows nothing about the screen.
 import random { Rng }
 import ./dealer { Level }
 import ./dictionary { Dictionary }
@@ -40,7 +40,7 @@ pub type Game {
   // With the built-in words, no turning of the rings spells a rude word from the center outward.
   // Backward, that only holds of new deals, since a puzzle may come from an early save.
   claim if @dictionary.is_built_in {
-    every round in @rounds { rude.never_shows(round.puzzle) }
+    every round in @rounds { rude.never_shows_outward(round.puzzle) }
   }
 
 // Returns none if no puzzle could be made from these words.
@@ -63,7 +63,7 @@ pub fn Game.new(take words: Frozen<Dictionary>, seed: Int) -> Game? {
 // Whether a game with these words may have this round.
 pub spec fn suits(round: Round, words: Frozen<Dictionary>) -> Bool {
   identical(round.puzzle.dictionary, words)
-    and if words.is_built_in { rude.never_shows(round.puzzle) }
+    and if words.is_built_in { rude.never_shows_outward(round.puzzle) }
 }
 
 // Returns none if there's no such level.
@@ -100,7 +100,8 @@ pub fn Game.deal(edit self, level: Int) {
   require 0 <= level < @level_count()
   claim @level == level and not @is_won()
   claim @round().turns() == 0 and @round().last_hint is none
-  claim rude.count_showing(@round().puzzle) <= rude.count_showing((old @rounds)[level].dealt)
+  claim rude.count_showing_either_way(@round().puzzle)
+    <= rude.count_showing_either_way((old @rounds)[level].dealt)
   claim if @dictionary.is_built_in and not identical(@round().puzzle, (old @rounds)[level].dealt) {
     rude.never_shows_either_way(@round().puzzle)
   }
@@ -110,7 +111,7 @@ pub fn Game.deal(edit self, level: Int) {
   last = @rounds[level].dealt
   shape = Level { rings: last.ring_count(), spokes: last.spoke_count() }
   if dealer.deal(@dictionary, shape, edit @rng) is some(puzzle)
-      and rude.count_showing(puzzle) <= rude.count_showing(last) {
+      and rude.count_showing_either_way(puzzle) <= rude.count_showing_either_way(last) {
     @rounds[level] = Round.new(puzzle, best: @rounds[level].best)
   } else {
     @rounds[level].restart()

@@ -32,7 +32,7 @@ fn resume_and_play(fresh: Game, opening_message: Text?) -> ui.Ending {
   var app = view.App.new(saved else fresh, opening_message)
   if was_damaged { app.warn(saves.damage_warning) }
 
-  look: wheel.Look = if ScreenIo.palette() is :ansi256 | :true_color { :bands } else { :dots }
+  look: wheel.Look = if ScreenIo.palette() is :ansi256 | :true_color { :bands } else { :lines }
   Outcome { ending, is_saved } = match take access {
     :granted(slot) => play_and_save(edit app, slot, look)
     :refused(trouble) => play_without_saving(edit app, trouble, look)

@@ -79,7 +79,7 @@ pub fn Progress.resume(self, words: Frozen<Dictionary>, seed: Int) -> Game? {
 fn SavedLevel.replayed(self, words: Frozen<Dictionary>) -> Round? {
   claim if result is some(round) { suits(round, words) }
 
-  dealt = try dealer.redeal(words, @words, @dealt)
+  dealt = try dealer.check_saved(words, @words, @dealt)
   if @selected >= dealt.ring_count() { return none }
 
   // A hint that's showing is taken again, which counts it.

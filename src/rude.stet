@@ -7,7 +7,7 @@ const listed: Str = embed "rude.txt"
 pub const words: Set<Word> = Set.of(listed.upper_ascii().words().map(word => word.char_list()))
 
 // However the rings are turned, no spoke spells a word of the list.
-pub spec fn never_shows(puzzle: Puzzle) -> Bool {
+pub spec fn never_shows_outward(puzzle: Puzzle) -> Bool {
   every offsets: [Int] {
     if offsets.size == puzzle.position.size {
       every spoke in 0..puzzle.words.size { not words.has(puzzle.spells(offsets, spoke)) }
@@ -27,11 +27,11 @@ pub spec fn never_shows_backward(puzzle: Puzzle) -> Bool {
 }
 
 pub spec fn never_shows_either_way(puzzle: Puzzle) -> Bool {
-  never_shows(puzzle) and never_shows_backward(puzzle)
+  never_shows_outward(puzzle) and never_shows_backward(puzzle)
 }
 
-pub fn can_show(puzzle: Puzzle) -> Bool {
-  claim result or never_shows(puzzle)
+pub fn can_show_outward(puzzle: Puzzle) -> Bool {
+  claim result or never_shows_outward(puzzle)
 
   words.any(word => puzzle.can_spell(word))
 }
@@ -44,7 +44,7 @@ pub fn can_show_backward(puzzle: Puzzle) -> Bool {
 
 // The spokes that are rude in either direction, as the rings stand. A lit spoke never is, and nor
 // is a word that the player's file lists.
-pub fn count_showing(puzzle: Puzzle) -> Int {
+pub fn count_showing_either_way(puzzle: Puzzle) -> Int {
   var count = 0
   for spoke in 0..puzzle.spoke_count() {
     outward = puzzle.reading(spoke)

@@ -77,7 +77,7 @@ fn wheel_glyphs(frame: Frame) -> List<Glyph> {
 // The list and the message have stars of their own.
 pub fn has_star_in_hub(frame: Frame) -> Bool { wheel_glyphs(frame).any(glyph => glyph.char == '★') }
 
-// The wheel, clockwise from the top. It may be drawn in bands or in dots.
+// The wheel, clockwise from the top. It may be drawn in bands or in lines.
 pub fn read_wheel(frame: Frame, spoke_count: Size) -> List<SeenSpoke> {
   wheel = wheel_glyphs(frame)
   hub = wheel.first_where(glyph => glyph.char is '•' | '★') else panic("there's no hub")

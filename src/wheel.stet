@@ -14,8 +14,8 @@ table Paint | band: u8 | beam: u8 | lit_beam: u8 {
 
 const letter_color: Color = :numbered(231)
 
-// Bands need 256 colors. With fewer, each ring is a line through its letters.
-pub type Look = bands | dots
+// Bands need 256 colors. With fewer, each ring is a dotted or solid line through its letters.
+pub type Look = bands | lines
 
 // A turn that the puzzle has already made, and the picture is catching up with.
 pub data Spin { turn: Turn, frames_left: Int = spin_frames }
@@ -48,7 +48,7 @@ pub fn draw(edit frame: Frame, puzzle: Puzzle, selected: Size, look: Look, spin:
 
   match look {
     :bands => scene.draw_bands(edit frame)
-    :dots => scene.draw_dots(edit frame)
+    :lines => scene.draw_lines(edit frame)
   }
 
   hub = if is_won { "★" } else { "•" }
@@ -105,7 +105,7 @@ fn Scene.beam_color(self, ring: Int, spoke: Int) -> Color {
 
 // The lines leave a gap for each spoke, so that its letters stand out. Every other one is solid,
 // so that neighbors don't blur together even where there's no color or dimming.
-fn Scene.draw_dots(self, edit frame: Frame) {
+fn Scene.draw_lines(self, edit frame: Frame) {
   for ring, paint in @paints {
     for cell in @layout.track(ring) {
       point = @layout.polar(F64(cell.column), F64(cell.row))
@@ -132,8 +132,8 @@ fn Scene.draw_letters(self, edit frame: Frame, puzzle: Puzzle) {
 fn Scene.letter_style(self, ring: Int, spoke: Int) -> Style {
   match @look {
     :bands => Style { color: letter_color, background: @beam_color(ring, spoke), bold: true }
-    :dots if @lit[spoke] => Style { color: :green, bold: true, reverse: true }
-    :dots if @paints[ring] is :selected => Style { color: :cyan, bold: true, underline: true }
-    :dots => Style { bold: true }
+    :lines if @lit[spoke] => Style { color: :green, bold: true, reverse: true }
+    :lines if @paints[ring] is :selected => Style { color: :cyan, bold: true, underline: true }
+    :lines => Style { bold: true }
   }
 }

@@ -96,7 +96,7 @@ test "a win puts a star in the hub" {
 }
 
 test "without colors, a lit spoke and the selected ring still stand out" {
-  frame = picture(puzzle_of("CAT DOG HEN", [1, 0, 0], others: "HAT"), selected: 1, look: :dots)
+  frame = picture(puzzle_of("CAT DOG HEN", [1, 0, 0], others: "HAT"), selected: 1, look: :lines)
   expect "HATCOGDEN".char_list().filter(letter => style_of(frame, letter).reverse)
     == ['H', 'A', 'T']
   expect "COGDEN".char_list().filter(letter => style_of(frame, letter).underline) == ['O', 'E']
@@ -226,7 +226,7 @@ test "a ring that's turned counterclockwise slides that way" {
 test "without colors, the large dots run through the selected ring's letters" {
   puzzle = puzzle_of_unique_letters(rings: 4, spokes: 4)
   selected = each(0..4)
-  frame = picture(puzzle, selected, look: :dots)
+  frame = picture(puzzle, selected, look: :lines)
   hub = find(frame, '•')
   radius = distance(hub, find(frame, puzzle.reading(1)[selected]))
   dots = patches(frame).filter(patch => patch.char is '●' | '·')
@@ -242,7 +242,7 @@ test "no letter hides another in a tight window, even if they're two columns wid
   var drawn = 0
   for columns in 18..=50 {
     for rows in 8..=23 {
-      text = picture(puzzle, 0, (columns, rows), :dots).text()
+      text = picture(puzzle, 0, (columns, rows), :lines).text()
       if text.contains("Enlarge the window") { continue }
       expect text.contains("•") and kana.all(letter => text.contains("{letter}"))
       drawn += 1
@@ -303,7 +303,7 @@ test "without colors, each ring is drawn in one way all around, and its neighbor
   rings = each(3..=8)
   selected = each(0, rings - 1)
   puzzle = puzzle_of_unique_letters(rings, spokes: each(4, 8))
-  frame = picture(puzzle, selected, look: :dots)
+  frame = picture(puzzle, selected, look: :lines)
   layout = Layout.fit(frame.columns, frame.rows, rings, puzzle.spoke_count()) else panic("no room")
   var kinds = List.filled(rings, Set<Text>())
   for patch in patches(frame) {
@@ -323,7 +323,7 @@ test "without colors, each ring is drawn in one way all around, and its neighbor
 }
 
 test "without colors, a solid ring's strokes follow its curve" {
-  frame = picture(puzzle_of_unique_letters(rings: 4, spokes: 6), 0, look: :dots)
+  frame = picture(puzzle_of_unique_letters(rings: 4, spokes: 6), 0, look: :lines)
   hub = find(frame, '•')
   for patch in patches(frame) {
     (across, below) = (patch.cell.column - hub.column, patch.cell.row - hub.row)
