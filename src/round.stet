@@ -128,12 +128,23 @@ pub fn Round.select(edit self, ring: Size) {
 pub fn Round.turn(edit self, direction: Direction) -> ignorable Turn? {
   if @is_won() { return none }
   turn = Turn { ring: @selected, direction }
+  @make_turn(turn)
+  turn
+}
+
+// Makes a turn, whether it's the player's or a hint's, and scores it if it wins.
+fn Round.make_turn(edit self, turn: Turn) {
+  proved require turn.ring < @puzzle.ring_count(), not @is_won()
+  claim identical(@puzzle, (old @puzzle).turned(turn)) and @history == old @history + [turn]
+  claim @selected == turn.ring and @last_hint is none
+  claim @par == old @par and @hints == old @hints and @best == max(old @best, @has_earned())
+
   proof solver.a_turn_gains_at_most_one(@puzzle, @puzzle.turned(turn), turn, @par - @turns())
   @puzzle.turn(turn)
+  @selected = turn.ring
   @history.push(turn)
   @last_hint = none
   @best = max(@best, stars_for(@puzzle, @history.size - @par, @hints))
-  turn
 }
 
 // Makes a turn toward a nearest win, with the selected ring if it can. Returns none after a win.
@@ -156,13 +167,10 @@ fn Round.follow_hint(edit self, turn: Turn) {
   claim @selected == turn.ring and @last_hint?.turn == turn
   claim @par == old @par and @hints == old @hints + 1 and @best == max(old @best, @has_earned())
 
-  proof solver.a_turn_gains_at_most_one(@puzzle, @puzzle.turned(turn), turn, @par - @turns())
-  @puzzle.turn(turn)
-  @selected = turn.ring
-  @history.push(turn)
+  // The hint is counted first, so that a win by it is scored as one with a hint.
   @hints += 1
+  @make_turn(turn)
   @last_hint = Hint { turn, turns_left: solver.nearest_win(@puzzle).turns }
-  @best = max(@best, stars_for(@puzzle, @history.size - @par, @hints))
 }
 
 // Takes back the last turn and selects its ring. Returns the turn that does so, if there's one.
