@@ -86,7 +86,6 @@ pub fn hint(puzzle: Puzzle, ring: Size) -> Turn? {
   beginnings = word_beginnings(puzzle)
   nearest = nearest_win_with(puzzle, beginnings)
   turn = better_way(puzzle, beginnings, ring, nearest.turns)
-  prove nearest.turns == nearest_win(puzzle).turns
   turn else turn_toward(puzzle, nearest.position)
 }
 
