@@ -1,8 +1,5 @@
 # Notes
 
-## Open questions
-None.
-
 ## Rules that must always hold
 1. Every puzzle I'm dealt can be solved, however I've turned the rings since.
 2. No puzzle is already solved when I get it.
@@ -26,79 +23,85 @@ None.
 13. If my progress isn't being saved, I'm told while I play, and after q.
 
 ## Other rules
+
+### Keys
+- H, N, Q, R and U work as capitals too, ? is a hint, and = is +.
 - The rings lock at a win, so that a held key can't run past it.
-- While a ring slides into place, the wheel lights no spoke. The list is up to date at once.
-- "Perfect!" is for a win in par with no hints.
-- A hint turns the selected ring if that brings any win nearer than the nearest was, and clockwise if
-  both ways do. Otherwise it turns another ring, and selects that one.
-- A hint counts as a turn. Hints don't hold back the next level.
-- A game that isn't saving still gives hints, and other games and later runs needn't know of them.
-  The owner has settled that.
 - The selection and the levels stop at their ends, so + and - deal nothing there, even after a win.
   Enter after a win at the last level deals another.
-- u selects the ring that it turns back, and slides it. It does nothing after a win. r selects the
-  innermost ring, as a deal does. Both clear a hint's message, and neither lowers Hints.
-- While Turns is above 0 and the puzzle isn't won, n only asks for a second n. Any other key that
-  the game uses cancels that, and so does quitting.
-- H, N, Q, R and U work as capitals too, ? is a hint, and = is +.
-- Where no all-nonsense start is found, as with just CAT, BAT, HAT and DOG, the puzzle is dealt
-  unsolved with as few lit spokes as were found, subject to the rule on rude starts.
-- With a word file, a rude start is worse than any number of lit spokes, or a win that's one turn
-  away. If every unsolved start that was found is rude, one with the fewest rude spokes is dealt.
-- A file that lists a rude word excuses it in both directions. One that lists it backward, as with
-  POW, only excuses that lit spoke.
-- If a later deal has more rude spokes than the level's last puzzle had, that one is dealt again.
-- The rude list also has milder and sexual words, such as DAMN and SEX. It leaves out everyday words
-  that are seldom meant rudely, such as HOE and NIP.
-- The dealer avoids puzzles that one turn would win, where the words allow it.
-- Each length of word has levels of 4, 6 and 8 spokes, or as few as 2 if it's short of words.
-  They're ordered by the number of ways to set the rings.
-- A level may be left out when nearly all its scrambles are solved: it is if 500 in a row were. If
-  that happens at a later deal, the level's last puzzle is dealt again.
-- A puzzle that's dealt again for either of those reasons keeps its Hints, as it does after r.
-- A word file that can't be read, or that leaves no level and has no save, is refused with exit code
-  1. So is one that begins with a UTF-16 byte-order mark, by saying that it must be saved as
-  UTF-8.
-- A ring holds one character, and case ignores the language.
-- Accents count, so É isn't E. A word with a byte that isn't UTF-8 is left out, and so is one
-  with a letter that doesn't show, such as a Hangul filler, or with a mark that doesn't merge into
-  its letter.
-- ß and ẞ are one letter, which shows as ß. A byte-order mark separates words, as a space does.
-- The message about entries that were left out stays until a key that the game uses, even one that
-  changes nothing, as - does at the first level. Enter isn't such a key before a win.
-- Those entries are listed after q, and when the file leaves no level. They aren't after Ctrl-C or a
-  signal, or when there's no terminal to play on.
-- Each gets the first reason that applies: not UTF-8, not all letters, too short, too long.
-- Repeats count as entries. A repeat of a playable word isn't left out, and any other is each time.
-- A listed entry is cut after 30 characters. A bad byte shows as `\xe9`, and a control character or
-  an invisible one as `\u{1b}`. Lines end at LF or CR LF.
-- If the game could start but standard input isn't a terminal, it says that the keys come from there
-  and that words belong in a file, and exits with 1.
+- A hint counts as a turn. Hints don't hold back the next level.
+- u slides its ring back. r selects the innermost ring, as a deal does.
+- n only asks for a second n while Turns is above 0 and the puzzle isn't won.
+
+### Messages
+- "Perfect!" is for a win in par with no hints.
+- A hint's message is part of a puzzle as I left it, so it comes back with its level, even in the
+  next run. u and r clear it.
+- The question about n, and the message about entries that were left out, stay until a key that the
+  game uses, even one that changes nothing, as - does at the first level. Enter isn't such a key
+  before a win. Quitting cancels the question too.
+- A message about saving has its own line above the usual one, until any key at all.
+
+### The screen
+- While a ring slides into place, the wheel lights no spoke. The list is up to date at once.
 - With fewer than 256 colors, or with NO_COLOR, the rings are lines, and no two neighbors look
   alike.
 - A beam has straight edges. It only narrows beside the hub, so that beams never merge.
 - A window that's too small for the wheel says so, and the game can go on in the list of spokes.
-  The stars, the title, the counts and the help on the keys give way to the list. If the whole list
-  still doesn't fit, the screen only asks for more room. A blank column is left beside the list.
-- A hint's message is part of a puzzle as I left it, so it comes back with its level, even in the
-  next run.
+  The stars, the title, the counts and the help on the keys give way to the list, and only then does
+  "Not saving", which is the last line beside the wheel. If the whole list still doesn't fit, the
+  screen only asks for more room. A blank column is left beside the list.
+
+### Levels and deals
+- Each length of word has levels of 4, 6 and 8 spokes, or as few as 2 if it's short of words.
+  They're ordered by the number of ways to set the rings.
+- The dealer looks for a start with no rude spoke, no lit spoke and no win one turn away. If it
+  finds none, as with just CAT, BAT, HAT and DOG, it deals the best unsolved one that it found. The
+  fewest rude spokes matter most, then the fewest lit ones, and then the distance from a win.
+- A level is left out if 500 of its scrambles in a row were solved. If that happens at a later deal,
+  or that deal has more rude spokes than the level's last puzzle had, the last one is dealt again.
+  It keeps its Hints, as it does after r.
+
+### Rude words
+- The rude list also has milder and sexual words, such as DAMN and SEX. It leaves out everyday words
+  that are seldom meant rudely, such as HOE and NIP.
+- A file that lists a rude word excuses it in both directions. One that lists it backward, as with
+  POW, only excuses that lit spoke.
+
+### Word files
+- Accents count, so É isn't E. ß and ẞ are one letter, which shows as ß. A byte-order mark separates
+  words, as a space does.
+- An entry that's left out gets the first reason that applies: not UTF-8, not all letters, too
+  short, too long. A letter that doesn't show, such as a Hangul filler, doesn't count as one, and
+  nor does a mark that doesn't merge into its letter.
+- Repeats count as entries. A repeat of a playable word isn't left out, and any other is each time.
+- A listed entry is cut after 30 characters. A bad byte shows as `\xe9`, and a control character or
+  an invisible one as `\u{1b}`. Lines end at LF or CR LF.
+- No entries are listed after Ctrl-C or a signal, or when there's no terminal to play on.
+
+### Refusing to start
+- A word file that can't be read, or that leaves no level and has no save, is refused with exit
+  code 1. So is one that begins with a UTF-16 byte-order mark, by saying that it must be saved as
+  UTF-8.
+- If the game could start but standard input isn't a terminal, it says that the keys come from there
+  and that words belong in a file, and exits with 1.
+
+### Opening a save
 - A word list keeps the levels of its first save, even if it's one whose levels depend on luck.
 - A file that has just the built-in words is a word list, with progress of its own.
 - A save is damaged unless play could have led to it. Its puzzles must have distinct words of the
   list, be of the list's levels, start unsolved and keep rule 8 from the center outward. How well
   they're scrambled isn't judged, since the dealer only does its best there.
-- A save from before hints went to the selected ring still opens, and shows the hint that it had.
-- Each damaged save gets a name of its own. One that can't be set aside, or that can't be read, is
-  never written over. Only the game that may save sets one aside.
-- A message about saving has its own line above the usual one, until any key at all.
-- "Not saving" is the last line beside the wheel. In a small window, all else that gives way to the
-  list gives way to it first.
-- A save that fails is tried again at each change and at the end. After Ctrl-C or a signal, a last
-  save that fails is only said on standard error if the screen wasn't showing "Not saving".
-- A game finds that another has saved when it next tries to, at a change or at its end. It goes by
-  what the save holds, so a different save that's copied in counts too. A save that's removed or
-  damaged during play doesn't, and is written again.
-- If a deleted lock lets two games run, the first to save a change is the one that goes on saving.
+- Only the game that may save sets a damaged save aside. One that can't be set aside, or that can't
+  be read, is never written over.
+- The game makes its own folder, but never a missing home directory.
+
+### Saving
 - A save waits a second for one that any other game has under way, and then fails. It also fails if
   the folder has been moved away.
-- The game makes its own folder, but never a missing home directory.
+- A save that fails is tried again at each change and at the end. After Ctrl-C or a signal, unsaved
+  progress is only reported on standard error if the screen wasn't showing "Not saving".
+- If a deleted lock lets two games run, the first to save a change goes on saving. The other finds
+  out when it next tries to, at a change or at its end. It goes by what the save holds, so a
+  different save that's copied in counts too. A save that's removed or damaged during play doesn't,
+  and is written again.
